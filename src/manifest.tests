@@ -1,0 +1,53 @@
+const boards_text = """
+  board motor 1.4 -> 2.0 motor.bin  # the only change
+  board display 5.0
+
+  board heater 1.0.7
+  board radio 3.1
+
+  """
+
+fn version(text: Str) -> Version { Version.parse(text) else panic("a test's version is valid") }
+
+test "reads each board's versions and file" {
+  manifest = parse("\u{feff}{boards_text}".replace("\n", each("\n", "\r\n")))
+  expect "{manifest.running}" == "[1.4, 5.0, 1.0.7, 3.1]"
+  expect "{manifest.target()}" == "[2.0, 5.0, 1.0.7, 3.1]"
+  expect manifest.new[0]?.file == "motor.bin"
+}
+
+test "a talk line works both ways, and allows only what it names" {
+  table = parse("{boards_text}talk radio 3.1 motor 1.4\ntalk motor 2.0 heater *").table
+  expect table.can_talk(:motor, version("1.4"), :radio, version("3.1"))
+  expect table.can_talk(:radio, version("3.1"), :motor, version("1.4"))
+  expect table.can_talk(:heater, version("9.9"), :motor, version("2.0"))
+  expect not table.can_talk(:motor, version("3.1"), :radio, version("1.4"))
+  expect not table.can_talk(:motor, version("2.0"), :radio, version("3.1"))
+  expect not table.can_talk(:motor, version("1.4"), :heater, version("9.9"))
+  expect not table.can_talk(:motor, version("1.4"), :display, version("3.1"))
+}
+
+fn complaint(text: Str) -> Text {
+  _ = parse(text) catch e { return e.message }
+  "accepted"
+}
+
+test "each mistake is named, with its line" {
+  expect complaint("\nwash") == "line 2: a line begins with board or talk"
+  expect complaint("board pump 1.0") == "line 1: pump isn't motor, display, heater or radio"
+  expect complaint("board motor *") == "line 1: * isn't a version such as 1.4 or 1.4.2"
+  expect complaint("board motor 1.0 -> 2.0")
+    == "line 1: expected board NAME VERSION, and then -> VERSION FILE or nothing"
+  expect complaint("board motor 1.0 -> 1.0.0 m") == "line 1: motor already runs 1.0"
+  expect complaint("board motor 1.0\nboard motor 1.0") == "line 2: motor is listed twice"
+  expect complaint("talk motor 1.0 radio") == "line 1: expected talk NAME VERSION NAME VERSION"
+  expect complaint("talk motor 1.0 motor 2.0") == "line 1: motor is paired with itself"
+  expect complaint("board motor 1.0") == "display has no board line"
+  expect complaint(boards_text.replace(" -> 2.0 motor.bin", "")) == "no board has a new image"
+}
+
+test "a damaged manifest is read or refused, with no panic" (at: u8, noise: Text) {
+  var text = "{boards_text}talk motor * radio 3.1"
+  text.insert(Int(at) % text.size, noise)
+  expect not complaint(text).is_empty()
+}

@@ -1,0 +1,7 @@
+#!/bin/sh
+# Runs the built program, $PROGRAM, on the examples. It starts in an empty folder.
+set -eu
+examples=$(dirname "$0")/../examples
+
+"$PROGRAM" "$examples/washer" > out
+grep -qF 'motor 1.4 -> 2.0' out
