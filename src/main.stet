@@ -1,11 +1,12 @@
 // fourboards FOLDER
 //
-// Reads the update in a folder, and says what it changes.
+// Reads the update in a folder, and searches for a safe order in which to switch the boards.
 import cli
 import io
 import system
-import ./boards { Board }
 import ./manifest { Manifest }
+import ./planner { Change }
+import ./report
 
 const manifest_name = "update.txt"
 
@@ -26,12 +27,20 @@ fn read_manifest(folder: Path) -> Manifest {
   manifest.parse(text) catch e { fail bad_input("{manifest_name}: {e.message}") }
 }
 
+fn print(text: Str) {
+  io.write_stdout(text) catch e { fail Stop { exit_code: 3, message: "output was lost: {e}" } }
+}
+
 fn run(options: Options) {
   update = read_manifest(options.folder.path())
-  target = update.target()
-  for at, board in Board.all {
-    Console.print("{board} {update.running[at]} -> {target[at]}")
+  change = Change { running: update.running, target: update.target() }
+  order = planner.find_order(change, update.table) else {
+    obstacle = planner.find_obstacle(change, update.table) else panic("something is in the way")
+    print("No safe order\n{report.obstacle_text(obstacle, change)}")
+    fail Stop { exit_code: 1, message: "no safe order exists, so nothing was changed" }
   }
+
+  print(report.order_text(order, change))
 }
 
 fn main() -> u8 {

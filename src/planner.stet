@@ -1,0 +1,105 @@
+// Searches for an order in which the boards can switch one at a time, and can all talk throughout.
+//
+// Each board switches once. Letting boards switch back and forth wouldn't help: a conflict only
+// ever says that one board can't be new while another is old, and in a ring of those, no board can
+// be the first to move.
+import ./boards { Board, Combination, board_count }
+import ./compatibility { Conflict, Table }
+
+// A board that has no new image has its turn too, in which nothing changes.
+pub type Order = [Board; board_count]
+
+pub data Change { running: Combination, target: Combination }
+
+// Why there's no safe order.
+pub type Obstacle =
+  | running_conflict(Conflict)
+  | target_conflict(Conflict)
+  | ring(List<Board>)  // Each has to wait for the next, and the last for the first.
+
+// What the boards run once the first `count` of them have switched.
+pub fn Change.after(self, order: Order, count: Int) -> Combination {
+  require 0 <= count <= board_count
+  claim every board: Board {
+    result[Int(board)]
+      == if order[..count].has(board) { @target[Int(board)] } else { @running[Int(board)] }
+  }
+
+  var versions = @running
+  for board in order[..count] { versions[Int(board)] = @target[Int(board)] }
+  versions
+}
+
+// Every board has a turn, and the boards can all talk at the start and after each turn.
+pub spec fn is_safe(order: Order, change: Change, table: Table) -> Bool {
+  (every board: Board { order.has(board) })
+    and every count in 0..=board_count { table.works(change.after(order, count)) }
+}
+
+// Tries every order, and returns the first that's safe.
+pub fn find_order(change: Change, table: Table) -> Order? {
+  claim if result is some(order) { is_safe(order, change, table) }
+  claim if result is none {
+    every order: Order { not is_safe(order, change, table) }
+  }
+
+  for rank in 0..sequence_count {
+    invariant every order: Order {
+      if rank_of(order) < rank { not is_safe(order, change, table) }
+    }
+
+    if check_order(sequence_at(rank), change, table) { return sequence_at(rank) }
+  }
+
+  none
+}
+
+// Every sequence of four boards has a rank, which is the sequence read as a number in base 4.
+const sequence_count = 256
+
+spec fn rank_of(order: Order) -> Int {
+  Int(order[0]) * 64 + Int(order[1]) * 16 + Int(order[2]) * 4 + Int(order[3])
+}
+
+fn sequence_at(rank: Int) -> Order {
+  require 0 <= rank < sequence_count
+  claim every order: Order {
+    if rank_of(order) == rank { order == result }
+  }
+
+  [Board.all[rank / 64], Board.all[rank / 16 % 4], Board.all[rank / 4 % 4], Board.all[rank % 4]]
+}
+
+fn check_order(order: Order, change: Change, table: Table) -> Bool {
+  claim result == is_safe(order, change, table)
+
+  if not Board.all.all(board => order.has(board)) { return false }
+  for count in 0..=board_count {
+    if table.find_conflict(change.after(order, count)) is not none { return false }
+  }
+
+  true
+}
+
+// Returns none if nothing is in the way.
+pub fn find_obstacle(change: Change, table: Table) -> Obstacle? {
+  if table.find_conflict(change.running) is some(pair) { return :running_conflict(pair) }
+  if table.find_conflict(change.target) is some(pair) { return :target_conflict(pair) }
+  :ring(try Board.all.filter_map(board => find_ring([board], change, table)).min_by(r => r.size))
+}
+
+// Returns the shortest ring that begins with `chain`, in which each board waits for the next.
+fn find_ring(chain: [Board], change: Change, table: Table) -> List<Board>? {
+  last = chain[chain.size - 1]
+  if waits_for(last, chain[0], change, table) { return copy chain }
+  Board.all
+    .filter(next => not chain.has(next) and waits_for(last, next, change, table))
+    .filter_map(next => find_ring(chain + [next], change, table))
+    .min_by(ring => ring.size)
+}
+
+// Whether a board's new version can't talk to another's old one, which then has to switch first.
+fn waits_for(board: Board, other: Board, change: Change, table: Table) -> Bool {
+  board != other
+    and not table.can_talk(board, change.target[Int(board)], other, change.running[Int(other)])
+}

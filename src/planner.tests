@@ -1,0 +1,97 @@
+import ./boards { Version }
+import ./compatibility { Side }
+
+const old_version = Version { major: 1, minor: 0 }
+const new_version = Version { major: 2, minor: 0 }
+const all_change = Change { running: [old_version; 4], target: [new_version; 4] }
+
+// A board, and whether it's on its new version.
+type End = (Board, Bool)
+
+fn side(end: End) -> Side {
+  Side { board: end.0, version: if end.1 { new_version } else { old_version } }
+}
+
+fn table_without(gaps: [(End, End)]) -> Table {
+  ends = Board.all.flat_map(board => [(board, false), (board, true)])
+  var table = Table.new()
+  for a in ends {
+    for b in ends {
+      if not gaps.has((a, b)) and not gaps.has((b, a)) { table.allow(side(a), side(b)) }
+    }
+  }
+
+  table
+}
+
+// A table in which the first board of each pair can't be new while the second is old.
+fn table_of_waits(waits: [(Board, Board)]) -> Table {
+  table_without(waits.map(((board, other)) => ((board, true), (other, false))))
+}
+
+test "a board switches after those that it needs" {
+  table = table_of_waits([(:motor, :display), (:heater, :motor), (:display, :radio)])
+  expect find_order(all_change, table) == [:radio, :display, :motor, :heater]
+  expect find_obstacle(all_change, table) is none
+}
+
+test "a ring has no order, and just its boards are named" {
+  table =
+    table_of_waits([(:motor, :display), (:display, :radio), (:radio, :heater), (:heater, :display)])
+  expect find_order(all_change, table) is none
+  expect find_obstacle(all_change, table) == :ring([:display, :radio, :heater])
+}
+
+test "there's no order from or to a combination that doesn't work" {
+  pair = Conflict { first: :display, second: :radio }
+  broken_now = table_without([((:radio, false), (:display, false))])
+  broken_later = table_without([((:radio, true), (:display, true))])
+  expect find_order(all_change, each(broken_now, broken_later, Table.new())) is none
+  expect find_obstacle(all_change, broken_now) == :running_conflict(pair)
+  expect find_obstacle(all_change, broken_later) == :target_conflict(pair)
+}
+
+// Walks through all 16 combinations, switching any board either way.
+fn can_reach_all_new(waits: [(Board, Board)]) -> Bool {
+  var reached: List<Int> = [0], at = 0
+  while at < reached.size {
+    for flipped in 0..4 {
+      next = reached[at] ^ (1 << flipped)
+      if waits.all(((a, b)) => (next >> Int(a)) & 1 <= (next >> Int(b)) & 1) {
+        _ = reached.push_unique(next)
+      }
+    }
+
+    at += 1
+  }
+
+  reached.has(15)
+}
+
+test "on all 4,096 tables of waits, an order is found if any path exists, or else a true ring" {
+  pairs = Board.all.flat_map(a => Board.all.filter(b => b != a).map(b => (a, b)))
+  for chosen in 0..1 << pairs.size {
+    var waits = List<(Board, Board)>()
+    for at, pair in pairs {
+      if (chosen >> at) & 1 == 1 { waits.push(pair) }
+    }
+
+    table = table_of_waits(waits)
+    expect (find_order(all_change, table) is not none) == can_reach_all_new(waits)
+    if find_obstacle(all_change, table) is some(:ring(ring)) {
+      for at, board in ring { expect waits.has((board, ring[(at + 1) % ring.size])) }
+    } else {
+      expect can_reach_all_new(waits)
+    }
+  }
+}
+
+test "there's an obstacle exactly when there's no order" (gaps: [(End, End)], stays: [Bool; 4]) {
+  var change = all_change
+  for at, is_staying in stays {
+    if is_staying { change.target[at] = old_version }
+  }
+
+  table = table_without(gaps)
+  expect (find_order(change, table) is none) == (find_obstacle(change, table) is not none)
+}
