@@ -1,9 +1,12 @@
-// fourboards FOLDER
+// fourboards FOLDER [--out FILE]
 //
-// Reads the update in a folder, and searches for a safe order in which to switch the boards.
+// Reads the update in a folder, searches for a safe order in which to switch the boards, and saves
+// it as a boot journal scheme.
 import cli
 import io
 import system
+import ./boards { board_count }
+import ./image { Image }
 import ./manifest { Manifest }
 import ./planner { Change }
 import ./report
@@ -13,9 +16,10 @@ const manifest_name = "update.txt"
 // Plans and rehearses a firmware update of a washing machine's four boards.
 data Options {
   folder: cli.File,  // holds update.txt and the new images
+  out: cli.File?,    // save the scheme in this file
 }
 
-Options is cli.Cli { folder as "FOLDER" }
+Options is cli.Cli { folder as "FOLDER", out as "-o --out FILE" }
 
 // A run that ends with an exit code other than 0.
 type Stop { exit_code: u8, message: Text }
@@ -27,12 +31,50 @@ fn read_manifest(folder: Path) -> Manifest {
   manifest.parse(text) catch e { fail bad_input("{manifest_name}: {e.message}") }
 }
 
+// The new images, in the order of `Board.all`. A board that has none has no contents.
+type Images {
+  described: [Image?; board_count] = [none; board_count],
+  contents: [List<u8>; board_count] = [[], [], [], []],
+}
+
+fn image_path(folder: Path, file: Str) -> Path {
+  folder.inside(file) else fail bad_input("{manifest_name}: {file} isn't a name inside the folder")
+}
+
+fn read_images(folder: Path, update: Manifest) -> Images {
+  var images = Images {}
+  for at, listed in update.new {
+    new = listed else continue
+    path = image_path(folder, new.file)
+    images.contents[at] = io.read(path, max_bytes: image.max_size) catch e { fail bad_input("{e}") }
+    described =
+      Image.describe(new.version, images.contents[at]) else fail bad_input("{new.file} is empty")
+    images.described[at] = described
+  }
+
+  images
+}
+
+fn refuse_to_overwrite_input(out: Path, folder: Path, update: Manifest) {
+  for file in [manifest_name] + update.new.filter_map(new => new?.file) {
+    is_input = io.is_same_file(out, image_path(folder, file)) catch io.Error(e) {
+      fail bad_input("{e}")
+    }
+
+    if is_input { fail bad_input("--out would overwrite {file}") }
+  }
+}
+
 fn print(text: Str) {
   io.write_stdout(text) catch e { fail Stop { exit_code: 3, message: "output was lost: {e}" } }
 }
 
 fn run(options: Options) {
-  update = read_manifest(options.folder.path())
+  folder = options.folder.path()
+  update = read_manifest(folder)
+  images = read_images(folder, update)
+  if options.out is some(out) { refuse_to_overwrite_input(out.path(), folder, update) }
+
   change = Change { running: update.running, target: update.target() }
   order = planner.find_order(change, update.table) else {
     obstacle = planner.find_obstacle(change, update.table) else panic("something is in the way")
@@ -41,6 +83,12 @@ fn run(options: Options) {
   }
 
   print(report.order_text(order, change))
+  scheme = planner.make_scheme(order, change.running, images.described)
+  if options.out is some(out) {
+    io.save(out.path(), scheme.encode()) catch e {
+      fail Stop { exit_code: 3, message: "the scheme wasn't saved: {e}" }
+    }
+  }
 }
 
 fn main() -> u8 {

@@ -1,10 +1,22 @@
 // These tests run the real main on a simulated computer.
-import server/scenarios { CommandResult, run_command, write_file }
+import server/scenarios {
+  CommandResult, check_all_or_nothing, read_file, read_file_bytes, run_command, write_file,
+}
+import ./scheme
 
 const washer: Str = embed "../examples/washer/update.txt"
 
 fn with_tool(scene: fn()) {
-  scenarios.run(main, autostart: false, files: [("washer/update.txt", washer)], scene)
+  files = [
+    ("washer/update.txt", washer),
+    ("washer/motor.bin", "motor"),
+    ("washer/display.bin", "display"),
+    ("washer/heater.bin", "heater"),
+    ("washer/radio.bin", "123456789"),
+    ("scheme", "earlier"),
+  ]
+
+  scenarios.run(main, autostart: false, files: files.map(x => (x.0, x.1.bytes)), scene)
 }
 
 fn refusal(message: Str) -> CommandResult {
@@ -27,14 +39,16 @@ test "prints the safe order" with scenarios {
 // Takes a line out of the washer's table, and expects these reasons why there's then no order.
 fn expect_no_order(without: Str, reasons: Str) {
   write_file("washer/update.txt", washer.replace(without, ""))
-  expect run_command("washer") == CommandResult {
+  expect run_command("washer --out scheme") == CommandResult {
     exit_code: 1,
     stdout: "No safe order\n{reasons}",
     stderr: "fourboards: no safe order exists, so nothing was changed\n",
   }
+
+  expect read_file("scheme") == "earlier"
 }
 
-test "with no safe order, it says why" with scenarios {
+test "with no safe order, it says why and changes nothing" with scenarios {
   with_tool(() => {
     expect_no_order(
       "talk motor 1.4 display 5.0",
@@ -59,5 +73,41 @@ test "bad input exits with 2" with scenarios {
     expect run_command("washer") == refusal(
       "update.txt: line 1: expected board NAME VERSION, and then -> VERSION FILE or nothing"
     )
+  })
+}
+
+test "saves the scheme" with scenarios {
+  with_tool(() => {
+    expect run_command("washer --out scheme").exit_code == 0
+    saved =
+      scheme.decode(read_file_bytes("scheme") else panic("it's there")) else panic("it's a scheme")
+    expect saved.steps.map(step => step.board) == [:radio, :display, :motor, :heater]
+    expect "{saved.steps[0].old_version}" == "3.1"
+    expect saved.steps[0].new is some(new)
+      and "{new.version}" == "4.0"
+      and new.size == 9
+      and new.checksum == 0xcbf4_3926
+  })
+}
+
+test "whatever fails, the file has the old scheme or the new one" with scenarios {
+  with_tool(() => check_all_or_nothing("washer --out scheme"))
+}
+
+test "an input isn't overwritten" with scenarios {
+  with_tool(() => {
+    file = each("update.txt", "heater.bin")
+    expect run_command("washer --out washer/{file}") == refusal("--out would overwrite {file}")
+  })
+}
+
+test "an image that's empty, missing or outside the folder is refused" with scenarios {
+  with_tool(() => {
+    write_file("washer/radio.bin", "")
+    expect run_command("washer") == refusal("radio.bin is empty")
+    write_file("washer/update.txt", washer.replace("motor.bin", "gone.bin"))
+    expect run_command("washer") == refusal("\"washer/gone.bin\": no such file or folder")
+    write_file("washer/update.txt", washer.replace("motor.bin", "../scheme"))
+    expect run_command("washer") == refusal("update.txt: ../scheme isn't a name inside the folder")
   })
 }

@@ -3,8 +3,11 @@
 // Each board switches once. Letting boards switch back and forth wouldn't help: a conflict only
 // ever says that one board can't be new while another is old, and in a ring of those, no board can
 // be the first to move.
+import arrays
 import ./boards { Board, Combination, board_count }
 import ./compatibility { Conflict, Table }
+import ./image { Image }
+import ./scheme { Scheme, Step }
 
 // A board that has no new image has its turn too, in which nothing changes.
 pub type Order = [Board; board_count]
@@ -102,4 +105,20 @@ fn find_ring(chain: [Board], change: Change, table: Table) -> List<Board>? {
 fn waits_for(board: Board, other: Board, change: Change, table: Table) -> Bool {
   board != other
     and not table.can_talk(board, change.target[Int(board)], other, change.running[Int(other)])
+}
+
+// `images` is in the order of `Board.all`.
+pub fn make_scheme(order: Order, running: Combination, images: [Image?; board_count]) -> Scheme {
+  require Board.all.all(board => order.has(board))
+  claim every at, board in order {
+    result.steps[at] == Step { board, old_version: running[Int(board)], new: images[Int(board)] }
+  }
+
+  Scheme {
+    steps: arrays.map(order, board => Step {
+      board,
+      old_version: running[Int(board)],
+      new: images[Int(board)],
+    }),
+  }
 }

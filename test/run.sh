@@ -3,5 +3,6 @@
 set -eu
 examples=$(dirname "$0")/../examples
 
-"$PROGRAM" "$examples/washer" > out
+"$PROGRAM" "$examples/washer" --out scheme > out
 grep -qF 'motor 1.4 -> 2.0' out
+test "$(wc -c < scheme)" -eq 92

@@ -1,0 +1,170 @@
+This stands in for the display board's new firmware.
+This stands in for the display board's new firmware.
+This stands in for the display board's new firmware.
+This stands in for the display board's new firmware.
+This stands in for the display board's new firmware.
+This stands in for the display board's new firmware.
+This stands in for the display board's new firmware.
+This stands in for the display board's new firmware.
+This stands in for the display board's new firmware.
+This stands in for the display board's new firmware.
+This stands in for the display board's new firmware.
+This stands in for the display board's new firmware.
+This stands in for the display board's new firmware.
+This stands in for the display board's new firmware.
+This stands in for the display board's new firmware.
+This stands in for the display board's new firmware.
+This stands in for the display board's new firmware.
+This stands in for the display board's new firmware.
+This stands in for the display board's new firmware.
+This stands in for the display board's new firmware.
+This stands in for the display board's new firmware.
+This stands in for the display board's new firmware.
+This stands in for the display board's new firmware.
+This stands in for the display board's new firmware.
+This stands in for the display board's new firmware.
+This stands in for the display board's new firmware.
+This stands in for the display board's new firmware.
+This stands in for the display board's new firmware.
+This stands in for the display board's new firmware.
+This stands in for the display board's new firmware.
+This stands in for the display board's new firmware.
+This stands in for the display board's new firmware.
+This stands in for the display board's new firmware.
+This stands in for the display board's new firmware.
+This stands in for the display board's new firmware.
+This stands in for the display board's new firmware.
+This stands in for the display board's new firmware.
+This stands in for the display board's new firmware.
+This stands in for the display board's new firmware.
+This stands in for the display board's new firmware.
+This stands in for the display board's new firmware.
+This stands in for the display board's new firmware.
+This stands in for the display board's new firmware.
+This stands in for the display board's new firmware.
+This stands in for the display board's new firmware.
+This stands in for the display board's new firmware.
+This stands in for the display board's new firmware.
+This stands in for the display board's new firmware.
+This stands in for the display board's new firmware.
+This stands in for the display board's new firmware.
+This stands in for the display board's new firmware.
+This stands in for the display board's new firmware.
+This stands in for the display board's new firmware.
+This stands in for the display board's new firmware.
+This stands in for the display board's new firmware.
+This stands in for the display board's new firmware.
+This stands in for the display board's new firmware.
+This stands in for the display board's new firmware.
+This stands in for the display board's new firmware.
+This stands in for the display board's new firmware.
+This stands in for the display board's new firmware.
+This stands in for the display board's new firmware.
+This stands in for the display board's new firmware.
+This stands in for the display board's new firmware.
+This stands in for the display board's new firmware.
+This stands in for the display board's new firmware.
+This stands in for the display board's new firmware.
+This stands in for the display board's new firmware.
+This stands in for the display board's new firmware.
+This stands in for the display board's new firmware.
+This stands in for the display board's new firmware.
+This stands in for the display board's new firmware.
+This stands in for the display board's new firmware.
+This stands in for the display board's new firmware.
+This stands in for the display board's new firmware.
+This stands in for the display board's new firmware.
+This stands in for the display board's new firmware.
+This stands in for the display board's new firmware.
+This stands in for the display board's new firmware.
+This stands in for the display board's new firmware.
+This stands in for the display board's new firmware.
+This stands in for the display board's new firmware.
+This stands in for the display board's new firmware.
+This stands in for the display board's new firmware.
+This stands in for the display board's new firmware.
+This stands in for the display board's new firmware.
+This stands in for the display board's new firmware.
+This stands in for the display board's new firmware.
+This stands in for the display board's new firmware.
+This stands in for the display board's new firmware.
+This stands in for the display board's new firmware.
+This stands in for the display board's new firmware.
+This stands in for the display board's new firmware.
+This stands in for the display board's new firmware.
+This stands in for the display board's new firmware.
+This stands in for the display board's new firmware.
+This stands in for the display board's new firmware.
+This stands in for the display board's new firmware.
+This stands in for the display board's new firmware.
+This stands in for the display board's new firmware.
+This stands in for the display board's new firmware.
+This stands in for the display board's new firmware.
+This stands in for the display board's new firmware.
+This stands in for the display board's new firmware.
+This stands in for the display board's new firmware.
+This stands in for the display board's new firmware.
+This stands in for the display board's new firmware.
+This stands in for the display board's new firmware.
+This stands in for the display board's new firmware.
+This stands in for the display board's new firmware.
+This stands in for the display board's new firmware.
+This stands in for the display board's new firmware.
+This stands in for the display board's new firmware.
+This stands in for the display board's new firmware.
+This stands in for the display board's new firmware.
+This stands in for the display board's new firmware.
+This stands in for the display board's new firmware.
+This stands in for the display board's new firmware.
+This stands in for the display board's new firmware.
+This stands in for the display board's new firmware.
+This stands in for the display board's new firmware.
+This stands in for the display board's new firmware.
+This stands in for the display board's new firmware.
+This stands in for the display board's new firmware.
+This stands in for the display board's new firmware.
+This stands in for the display board's new firmware.
+This stands in for the display board's new firmware.
+This stands in for the display board's new firmware.
+This stands in for the display board's new firmware.
+This stands in for the display board's new firmware.
+This stands in for the display board's new firmware.
+This stands in for the display board's new firmware.
+This stands in for the display board's new firmware.
+This stands in for the display board's new firmware.
+This stands in for the display board's new firmware.
+This stands in for the display board's new firmware.
+This stands in for the display board's new firmware.
+This stands in for the display board's new firmware.
+This stands in for the display board's new firmware.
+This stands in for the display board's new firmware.
+This stands in for the display board's new firmware.
+This stands in for the display board's new firmware.
+This stands in for the display board's new firmware.
+This stands in for the display board's new firmware.
+This stands in for the display board's new firmware.
+This stands in for the display board's new firmware.
+This stands in for the display board's new firmware.
+This stands in for the display board's new firmware.
+This stands in for the display board's new firmware.
+This stands in for the display board's new firmware.
+This stands in for the display board's new firmware.
+This stands in for the display board's new firmware.
+This stands in for the display board's new firmware.
+This stands in for the display board's new firmware.
+This stands in for the display board's new firmware.
+This stands in for the display board's new firmware.
+This stands in for the display board's new firmware.
+This stands in for the display board's new firmware.
+This stands in for the display board's new firmware.
+This stands in for the display board's new firmware.
+This stands in for the display board's new firmware.
+This stands in for the display board's new firmware.
+This stands in for the display board's new firmware.
+This stands in for the display board's new firmware.
+This stands in for the display board's new firmware.
+This stands in for the display board's new firmware.
+This stands in for the display board's new firmware.
+This stands in for the display board's new firmware.
+This stands in for the display board's new firmware.
+This stands in for the display board's new

@@ -1,0 +1,29 @@
+This stands in for the heater board's new firmware.
+This stands in for the heater board's new firmware.
+This stands in for the heater board's new firmware.
+This stands in for the heater board's new firmware.
+This stands in for the heater board's new firmware.
+This stands in for the heater board's new firmware.
+This stands in for the heater board's new firmware.
+This stands in for the heater board's new firmware.
+This stands in for the heater board's new firmware.
+This stands in for the heater board's new firmware.
+This stands in for the heater board's new firmware.
+This stands in for the heater board's new firmware.
+This stands in for the heater board's new firmware.
+This stands in for the heater board's new firmware.
+This stands in for the heater board's new firmware.
+This stands in for the heater board's new firmware.
+This stands in for the heater board's new firmware.
+This stands in for the heater board's new firmware.
+This stands in for the heater board's new firmware.
+This stands in for the heater board's new firmware.
+This stands in for the heater board's new firmware.
+This stands in for the heater board's new firmware.
+This stands in for the heater board's new firmware.
+This stands in for the heater board's new firmware.
+This stands in for the heater board's new firmware.
+This stands in for the heater board's new firmware.
+This stands in for the heater board's new firmware.
+This stands in for the heater board's new firmware.
+This stands in for the heater board's new f

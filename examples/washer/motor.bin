@@ -1,0 +1,118 @@
+This stands in for the motor board's new firmware.
+This stands in for the motor board's new firmware.
+This stands in for the motor board's new firmware.
+This stands in for the motor board's new firmware.
+This stands in for the motor board's new firmware.
+This stands in for the motor board's new firmware.
+This stands in for the motor board's new firmware.
+This stands in for the motor board's new firmware.
+This stands in for the motor board's new firmware.
+This stands in for the motor board's new firmware.
+This stands in for the motor board's new firmware.
+This stands in for the motor board's new firmware.
+This stands in for the motor board's new firmware.
+This stands in for the motor board's new firmware.
+This stands in for the motor board's new firmware.
+This stands in for the motor board's new firmware.
+This stands in for the motor board's new firmware.
+This stands in for the motor board's new firmware.
+This stands in for the motor board's new firmware.
+This stands in for the motor board's new firmware.
+This stands in for the motor board's new firmware.
+This stands in for the motor board's new firmware.
+This stands in for the motor board's new firmware.
+This stands in for the motor board's new firmware.
+This stands in for the motor board's new firmware.
+This stands in for the motor board's new firmware.
+This stands in for the motor board's new firmware.
+This stands in for the motor board's new firmware.
+This stands in for the motor board's new firmware.
+This stands in for the motor board's new firmware.
+This stands in for the motor board's new firmware.
+This stands in for the motor board's new firmware.
+This stands in for the motor board's new firmware.
+This stands in for the motor board's new firmware.
+This stands in for the motor board's new firmware.
+This stands in for the motor board's new firmware.
+This stands in for the motor board's new firmware.
+This stands in for the motor board's new firmware.
+This stands in for the motor board's new firmware.
+This stands in for the motor board's new firmware.
+This stands in for the motor board's new firmware.
+This stands in for the motor board's new firmware.
+This stands in for the motor board's new firmware.
+This stands in for the motor board's new firmware.
+This stands in for the motor board's new firmware.
+This stands in for the motor board's new firmware.
+This stands in for the motor board's new firmware.
+This stands in for the motor board's new firmware.
+This stands in for the motor board's new firmware.
+This stands in for the motor board's new firmware.
+This stands in for the motor board's new firmware.
+This stands in for the motor board's new firmware.
+This stands in for the motor board's new firmware.
+This stands in for the motor board's new firmware.
+This stands in for the motor board's new firmware.
+This stands in for the motor board's new firmware.
+This stands in for the motor board's new firmware.
+This stands in for the motor board's new firmware.
+This stands in for the motor board's new firmware.
+This stands in for the motor board's new firmware.
+This stands in for the motor board's new firmware.
+This stands in for the motor board's new firmware.
+This stands in for the motor board's new firmware.
+This stands in for the motor board's new firmware.
+This stands in for the motor board's new firmware.
+This stands in for the motor board's new firmware.
+This stands in for the motor board's new firmware.
+This stands in for the motor board's new firmware.
+This stands in for the motor board's new firmware.
+This stands in for the motor board's new firmware.
+This stands in for the motor board's new firmware.
+This stands in for the motor board's new firmware.
+This stands in for the motor board's new firmware.
+This stands in for the motor board's new firmware.
+This stands in for the motor board's new firmware.
+This stands in for the motor board's new firmware.
+This stands in for the motor board's new firmware.
+This stands in for the motor board's new firmware.
+This stands in for the motor board's new firmware.
+This stands in for the motor board's new firmware.
+This stands in for the motor board's new firmware.
+This stands in for the motor board's new firmware.
+This stands in for the motor board's new firmware.
+This stands in for the motor board's new firmware.
+This stands in for the motor board's new firmware.
+This stands in for the motor board's new firmware.
+This stands in for the motor board's new firmware.
+This stands in for the motor board's new firmware.
+This stands in for the motor board's new firmware.
+This stands in for the motor board's new firmware.
+This stands in for the motor board's new firmware.
+This stands in for the motor board's new firmware.
+This stands in for the motor board's new firmware.
+This stands in for the motor board's new firmware.
+This stands in for the motor board's new firmware.
+This stands in for the motor board's new firmware.
+This stands in for the motor board's new firmware.
+This stands in for the motor board's new firmware.
+This stands in for the motor board's new firmware.
+This stands in for the motor board's new firmware.
+This stands in for the motor board's new firmware.
+This stands in for the motor board's new firmware.
+This stands in for the motor board's new firmware.
+This stands in for the motor board's new firmware.
+This stands in for the motor board's new firmware.
+This stands in for the motor board's new firmware.
+This stands in for the motor board's new firmware.
+This stands in for the motor board's new firmware.
+This stands in for the motor board's new firmware.
+This stands in for the motor board's new firmware.
+This stands in for the motor board's new firmware.
+This stands in for the motor board's new firmware.
+This stands in for the motor board's new firmware.
+This stands in for the motor board's new firmware.
+This stands in for the motor board's new firmware.
+This stands in for the motor board's new firmware.
+This stands in for the motor board's new firmware.
+This stands in for the motor boa

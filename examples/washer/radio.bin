@@ -1,0 +1,89 @@
+This stands in for the radio board's new firmware.
+This stands in for the radio board's new firmware.
+This stands in for the radio board's new firmware.
+This stands in for the radio board's new firmware.
+This stands in for the radio board's new firmware.
+This stands in for the radio board's new firmware.
+This stands in for the radio board's new firmware.
+This stands in for the radio board's new firmware.
+This stands in for the radio board's new firmware.
+This stands in for the radio board's new firmware.
+This stands in for the radio board's new firmware.
+This stands in for the radio board's new firmware.
+This stands in for the radio board's new firmware.
+This stands in for the radio board's new firmware.
+This stands in for the radio board's new firmware.
+This stands in for the radio board's new firmware.
+This stands in for the radio board's new firmware.
+This stands in for the radio board's new firmware.
+This stands in for the radio board's new firmware.
+This stands in for the radio board's new firmware.
+This stands in for the radio board's new firmware.
+This stands in for the radio board's new firmware.
+This stands in for the radio board's new firmware.
+This stands in for the radio board's new firmware.
+This stands in for the radio board's new firmware.
+This stands in for the radio board's new firmware.
+This stands in for the radio board's new firmware.
+This stands in for the radio board's new firmware.
+This stands in for the radio board's new firmware.
+This stands in for the radio board's new firmware.
+This stands in for the radio board's new firmware.
+This stands in for the radio board's new firmware.
+This stands in for the radio board's new firmware.
+This stands in for the radio board's new firmware.
+This stands in for the radio board's new firmware.
+This stands in for the radio board's new firmware.
+This stands in for the radio board's new firmware.
+This stands in for the radio board's new firmware.
+This stands in for the radio board's new firmware.
+This stands in for the radio board's new firmware.
+This stands in for the radio board's new firmware.
+This stands in for the radio board's new firmware.
+This stands in for the radio board's new firmware.
+This stands in for the radio board's new firmware.
+This stands in for the radio board's new firmware.
+This stands in for the radio board's new firmware.
+This stands in for the radio board's new firmware.
+This stands in for the radio board's new firmware.
+This stands in for the radio board's new firmware.
+This stands in for the radio board's new firmware.
+This stands in for the radio board's new firmware.
+This stands in for the radio board's new firmware.
+This stands in for the radio board's new firmware.
+This stands in for the radio board's new firmware.
+This stands in for the radio board's new firmware.
+This stands in for the radio board's new firmware.
+This stands in for the radio board's new firmware.
+This stands in for the radio board's new firmware.
+This stands in for the radio board's new firmware.
+This stands in for the radio board's new firmware.
+This stands in for the radio board's new firmware.
+This stands in for the radio board's new firmware.
+This stands in for the radio board's new firmware.
+This stands in for the radio board's new firmware.
+This stands in for the radio board's new firmware.
+This stands in for the radio board's new firmware.
+This stands in for the radio board's new firmware.
+This stands in for the radio board's new firmware.
+This stands in for the radio board's new firmware.
+This stands in for the radio board's new firmware.
+This stands in for the radio board's new firmware.
+This stands in for the radio board's new firmware.
+This stands in for the radio board's new firmware.
+This stands in for the radio board's new firmware.
+This stands in for the radio board's new firmware.
+This stands in for the radio board's new firmware.
+This stands in for the radio board's new firmware.
+This stands in for the radio board's new firmware.
+This stands in for the radio board's new firmware.
+This stands in for the radio board's new firmware.
+This stands in for the radio board's new firmware.
+This stands in for the radio board's new firmware.
+This stands in for the radio board's new firmware.
+This stands in for the radio board's new firmware.
+This stands in for the radio board's new firmware.
+This stands in for the radio board's new firmware.
+This stands in for the radio board's new firmware.
+This stands in for the radio board's new firmware.
+This stands
