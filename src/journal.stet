@@ -1,0 +1,65 @@
+// The boot journal, in two sectors of the main board's flash.
+//
+//   sector 0   the scheme, and then a sealed number whose bit n is the old slot of step n's board
+//   sector 1   the marks (see progress.stet)
+//
+// The marks have a sector to themselves because an erase that's cut short can turn a finished
+// update's marks into an unfinished one's. So the scheme is erased first, and they then mean
+// nothing.
+import ./boards { board_count }
+import ./bootloader { Slot }
+import ./flash { Write, blank, sector_size }
+import ./progress { Mark, Progress, mark_count }
+import ./scheme { Scheme }
+
+pub const flash_size = 2 * sector_size
+pub const slots_at = scheme.encoded_size
+pub const head_size = slots_at + flash.seal_size
+pub const marks_at = sector_size
+
+pub port JournalFlash {
+  read(at: Size, edit into: [u8]) readonly
+  write(write: Write)
+}
+
+// `old_slots` is in the order of the steps.
+pub data Journal { scheme: Scheme, old_slots: [Slot; board_count], progress: Progress }
+
+pub type Found = nothing | journal(Journal) | damaged
+
+pub fn load() -> Found {
+  var head = [blank; head_size]
+  JournalFlash.read(0, edit head)
+  slot_bits = flash.unseal(head, slots_at) else return :nothing
+  saved = scheme.decode(head[..slots_at]) else return :nothing
+
+  var old_slots = [Slot.a; board_count]
+  for step, edit slot in old_slots { slot = Slot.all[(slot_bits >> step) & 1] }
+
+  var marks = [blank; mark_count]
+  JournalFlash.read(marks_at, edit marks)
+  :journal(Journal {
+    scheme: saved,
+    old_slots,
+    progress: progress.read(marks) else return :damaged,
+  })
+}
+
+// Replaces a finished journal. The new one takes effect with the last write.
+pub fn start(planned: Scheme, old_slots: [Slot; board_count]) {
+  var slot_bits = u32(0)
+  for step, slot in old_slots { slot_bits |= u32(Int(slot)) << step }
+
+  JournalFlash.write(:erase(0))
+  JournalFlash.write(:erase(1))
+  JournalFlash.write(:program(0, copy planned.encode()[..]))
+  JournalFlash.write(:program(slots_at, flash.seal(slot_bits)))
+}
+
+pub fn mark(edit now: Progress, new: Mark) {
+  require now.allows(new)
+  claim now == (old now).after(new)
+
+  JournalFlash.write(:program(marks_at + now.place_of(new), [0]))
+  now = now.after(new)
+}

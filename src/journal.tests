@@ -1,0 +1,57 @@
+import arrays
+import ./boards { Board, Version }
+import ./flash { Tear }
+import ./scheme { Step }
+
+// Takes `writes_left` more writes, tears the next, and ignores the rest.
+type FadingFlash {
+  cells: List<u8> = List.filled(flash_size, blank),
+  writes_left: Int = 99,
+  tear: Tear = :early,
+}
+
+FadingFlash is JournalFlash {
+  fn read(self, at: Size, edit into: [u8]) { into.copy_from(@cells[at..at + into.size]) }
+
+  fn write(edit self, write: Write) {
+    if @writes_left > 0 { write.apply(edit @cells) }
+    if @writes_left == 0 { write.apply_torn(edit @cells, @tear, 0) }
+    @writes_left -= 1
+  }
+}
+
+with JournalFlash = FadingFlash {}
+
+fn scheme_from(major: u16) -> Scheme {
+  order = [Board.radio, :motor, :heater, :display]
+  old_version = Version { major, minor: 0 }
+  Scheme { steps: arrays.map(order, board => Step { board, old_version, new: none }) }
+}
+
+test "a journal reads back as it was written" (old_slots: [Slot; 4]) {
+  expect load() is :nothing
+  start(scheme_from(1), old_slots)
+  var now = Progress {}
+  for new in [Mark.trying, :confirmed, :trying, :retreating, :settled] {
+    mark(edit now, new)
+    expect load() == :journal(Journal { scheme: scheme_from(1), old_slots, progress: now })
+  }
+}
+
+test "a cut while the journal is replaced never revives the earlier update" {
+  start(scheme_from(1), [Slot.a; 4])
+  var now = Progress {}
+  for new in [Mark.trying, :retreating, :settled] { mark(edit now, new) }
+  finished = load()
+
+  JournalFlash.writes_left = each(0..4)
+  JournalFlash.tear = each(Tear.all)
+  start(scheme_from(2), [Slot.b; 4])
+  expect load() is :nothing or load() == finished
+}
+
+test "a stray mark is reported as damage" {
+  start(scheme_from(1), [Slot.a; 4])
+  JournalFlash.cells[marks_at + 11] = 0xfe
+  expect load() is :damaged
+}
