@@ -9,6 +9,7 @@ import ./bus { Boards, PowerCut, Running }
 import ./flash { Tear, Write, blank, sector_size }
 import ./image { Image }
 import ./journal { JournalFlash }
+import ./wash { Drum }
 
 pub type Area = journal | selector(Board) | slot(Board, Slot)
 pub type Event = write(Area, Write) | trial(board: Board, has_passed: Bool)
@@ -36,6 +37,7 @@ pub type Checkpoint { boards: [BoardState; board_count], write_count: Size }
 
 pub type Machine {
   pub fault: Fault? = none,
+  pub readonly wash_count: Int = 0,
   areas: List<List<u8>>,
   boards: [BoardState; board_count] = [BoardState {}; board_count],
   log: List<Event> = [],
@@ -184,4 +186,8 @@ pub Machine is JournalFlash {
   fn read(self, at: Size, edit into: [u8]) { into.copy_from(@cells(:journal)[at..at + into.size]) }
 
   fn write(edit self, write: Write) { @happen(:write(:journal, write)) }
+}
+
+pub Machine is Drum {
+  fn start(edit self) { @wash_count += 1 }
 }

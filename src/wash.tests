@@ -1,0 +1,38 @@
+import ./bootloader { Slot }
+import ./compatibility { Side }
+import ./machine { Machine }
+
+const known = Version { major: 1, minor: 0 }
+
+fn table_of_known() -> Table {
+  var table = Table.new()
+  for a in Board.all {
+    for b in Board.all {
+      table.allow(Side { board: a, version: known }, Side { board: b, version: known })
+    }
+  }
+
+  table
+}
+
+fn washes(take machine: Machine) -> Bool {
+  has_started = with Boards, Drum = edit machine { press_start(table_of_known()) }
+  expect machine.wash_count == Int(has_started)
+  has_started
+}
+
+test "a wash starts when all the boards can talk" {
+  expect washes(Machine.new([known; 4], [Slot.a; 4], [1; 4]))
+}
+
+test "no wash starts if any board has a version that the table lacks" {
+  var versions = [known; 4]
+  versions[each(0..4)].patch = 1
+  expect not washes(Machine.new(versions, [Slot.a; 4], [1; 4]))
+}
+
+test "no wash starts if any board didn't boot" {
+  var machine = Machine.new([known; 4], [Slot.a; 4], [1; 4])
+  with Boards = edit machine { Boards.select(each(Board.all), :b) }
+  expect not washes(machine)
+}
