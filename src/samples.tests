@@ -1,0 +1,47 @@
+// An update for the tests, from version N.0 to the next on each board.
+import arrays
+import ./boards { Board, Combination, Version }
+import ./bus { Boards }
+import ./image { Image }
+import ./journal { JournalFlash }
+import ./machine { Machine }
+import ./planner { Order }
+import ./scheme { Scheme }
+import ./staging
+import ./updater
+import ./wash
+
+pub const order: Order = [:radio, :display, :motor, :heater]
+const image_size = 300
+
+pub fn versions(major: u16) -> Combination { [Version { major, minor: 0 }; 4] }
+
+pub fn contents(from: u16) -> [List<u8>; 4] {
+  arrays.map([0, 1, 2, 3], at => List.filled_by(image_size, i => u8.wrap(i * 7 + at + from)))
+}
+
+pub fn scheme_from(from: u16, stays: [Board] = []) -> Scheme {
+  var images: [Image?; 4] = [none; 4]
+  for at, board in Board.all {
+    if not stays.has(board) {
+      images[at] = Image.describe(versions(from + 1)[at], contents(from)[at])
+    }
+  }
+
+  planner.make_scheme(order, versions(from), images)
+}
+
+pub fn new_machine() -> Machine { Machine.new(versions(1), [:a, :b, :b, :a], [image_size; 4]) }
+
+pub fn begin(edit machine: Machine, scheme: Scheme, from: u16) {
+  with Boards, JournalFlash = edit machine { staging.begin(scheme, contents(from)) }
+}
+
+pub fn resume(edit machine: Machine) {
+  with Boards, JournalFlash = edit machine { updater.resume() }
+}
+
+pub fn wake(edit machine: Machine) -> Combination? {
+  machine.power_cycle()
+  with Boards = edit machine { wash.ask_versions() }
+}

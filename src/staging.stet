@@ -1,0 +1,54 @@
+// The first half of an update: the main board copies the new images to the spare slots, and then
+// opens the journal. A power cut before that leaves the machine as it was, apart from those slots,
+// and the update has to be offered again.
+import ./boards { Board, board_count }
+import ./bootloader { Slot }
+import ./bus { Boards }
+import ./flash { page_size }
+import ./image { Image }
+import ./journal
+import ./scheme { Scheme }
+
+pub type Refusal =
+  | update_in_progress
+  | wrong_version(Board)  // It isn't running what the plan was made for.
+  | wrong_image(Board)    // Its image isn't the one that the scheme describes.
+  | not_stored(Board)     // Its image didn't read back from the spare slot.
+
+// `contents` has the new images, in the order of `Board.all`.
+pub fn begin(scheme: Scheme, contents: [List<u8>; board_count]) fails Refusal {
+  // An unfinished update may have its old images in the slots that look spare.
+  if journal.load() is :journal(open) and open.progress.next_action() is not :finished {
+    fail :update_in_progress
+  }
+
+  var old_slots = [Slot.a; board_count]
+  for at, step in scheme.steps {
+    running = Boards.running(step.board) else fail :wrong_version(step.board)
+    if running.image.version != step.old_version { fail :wrong_version(step.board) }
+    if step.new is some(new) and not new.matches(contents[Int(step.board)]) {
+      fail :wrong_image(step.board)
+    }
+
+    old_slots[at] = running.slot
+  }
+
+  for at, step in scheme.steps {
+    new = step.new else continue
+    spare = old_slots[at].other()
+    store(step.board, spare, new, contents[Int(step.board)])
+    if Boards.inspect(step.board, spare) != new { fail :not_stored(step.board) }
+  }
+
+  journal.start(scheme, old_slots)
+}
+
+fn store(board: Board, slot: Slot, new: Image, contents: [u8]) {
+  for sector in 0..bootloader.sectors_for(contents.size) { Boards.erase(board, slot, sector) }
+  for at in 0..contents.size by page_size {
+    page = contents[at..min(at + page_size, contents.size)]
+    Boards.program(board, slot, bootloader.image_start + at, page)
+  }
+
+  Boards.program(board, slot, 0, bootloader.header(new))
+}

@@ -1,0 +1,79 @@
+import ./boards { Board }
+import ./bootloader { Slot }
+import ./bus { PowerCut }
+import ./journal { JournalFlash }
+import ./machine { Fault, Machine }
+import ./samples
+
+fn staged(stays: [Board] = []) -> Machine {
+  var machine = samples.new_machine()
+  samples.begin(edit machine, samples.scheme_from(1, stays), 1)
+  _ = machine.take_log()
+  machine
+}
+
+fn count_old_images(edit machine: Machine) -> Int {
+  with Boards = edit machine {
+    Board.all.sum(board => Slot.all.count(slot => Boards.inspect(board, slot)?.version.major == 1))
+  }
+}
+
+fn switches(edit machine: Machine) -> List<Board> {
+  machine.take_log().filter_map(event => {
+    if event is :write(:selector(board), :program(_, _)) { board } else { none }
+  })
+}
+
+test "the boards switch in order, and then the old images go" {
+  var machine = staged()
+  samples.resume(edit machine)
+  expect switches(edit machine) == [:radio, :display, :motor, :heater]
+  expect samples.wake(edit machine) == samples.versions(2)
+  expect count_old_images(edit machine) == 0
+
+  samples.resume(edit machine)
+  expect machine.take_log().is_empty()
+}
+
+test "a board with no new image is left alone" {
+  var machine = staged(stays: [:display])
+  samples.resume(edit machine)
+  expect switches(edit machine) == [:radio, :motor, :heater]
+  expect count_old_images(edit machine) == 1
+}
+
+test "after a failed trial, the boards switch back in reverse" {
+  var machine = staged()
+  machine.fault = Fault { board: :motor, flaw: :fails_self_test }
+  samples.resume(edit machine)
+  expect switches(edit machine) == [:radio, :display, :display, :radio]
+  expect samples.wake(edit machine) == samples.versions(1)
+  expect count_old_images(edit machine) == 4
+}
+
+test "an image that trips the power gets two tries" {
+  var machine = staged()
+  machine.fault = Fault { board: each(Board.all), flaw: :trips_power }
+  for _ in 0..2 {
+    expect samples.resume(edit machine) fails PowerCut {}
+    machine.power_cycle()
+  }
+
+  samples.resume(edit machine)
+  expect samples.wake(edit machine) == samples.versions(1)
+}
+
+fn add_stray_marks(edit machine: Machine, places: [Int]) {
+  for place in places {
+    machine.replay(:write(:journal, :program(journal.marks_at + place, [0])))
+  }
+}
+
+test "stray marks don't get an old image erased" {
+  var damaged = staged(), misleading = staged()
+  add_stray_marks(edit damaged, [11])
+  add_stray_marks(edit misleading, [2, 5, 8, 11])
+  expect samples.resume(edit damaged) fails :damaged_journal
+  expect samples.resume(edit misleading) fails :boards_disagree
+  expect damaged.take_log().is_empty() and misleading.take_log().is_empty()
+}
