@@ -1,0 +1,268 @@
+// Runs the main board's own code on the simulated machine, and cuts the power everywhere.
+//
+// The code is deterministic, so a run that's cut short is the start of one that isn't. Each run is
+// therefore made once and logged. The log is then replayed, and at each event the rehearsal cuts
+// the power, lets the main board recover, judges the result and goes back.
+import arrays
+import ./boards { Board, Combination, board_count }
+import ./bootloader { Slot }
+import ./bus { Boards, PowerCut }
+import ./compatibility { Table }
+import ./flash { Tear }
+import ./journal { JournalFlash }
+import ./machine { Area, Event, Fault, Flaw, Machine }
+import ./planner { Change }
+import ./progress { Action }
+import ./scheme { Scheme }
+import ./staging
+import ./updater
+import ./wash { Drum }
+
+pub table Hazard | words: Str {
+  dead_board     | "a board doesn't boot"
+  incompatible   | "two boards can't talk"
+  wrong_wash     | "the Start button gives the wrong answer"
+  early_erase    | "an old image is erased too soon"
+  unfinished     | "the main board doesn't finish"
+  wrong_ending   | "the boards end on the wrong images"
+}
+
+pub type Ending = all_new | all_old | unsafe(Hazard)
+
+// What the boards boot at a power-up, what the main board does first, and where that leads.
+pub data Outcome { woke: Combination?, first_action: Action?, ending: Ending }
+
+pub data Tally { all_new: Int = 0, all_old: Int = 0, unsafe: Int = 0 }
+
+// An event without its bytes.
+pub type Operation = erase(Area, sector: Int) | program(Area, at: Int) | trial(Board)
+
+pub data Cut {
+  operation: Operation,
+  tear: Tear?,      // none if the operation had changed nothing yet
+  during: Action?,  // none before the journal is open
+  outcome: Outcome,
+  further: Tally,  // the endings when the power is cut again in the recovery
+}
+
+pub data Scenario { fault: Fault?, uncut: Ending, cuts: List<Cut> }
+
+pub fn Tally.add(edit self, ending: Ending) {
+  match ending {
+    :all_new => @all_new += 1
+    :all_old => @all_old += 1
+    :unsafe(_) => @unsafe += 1
+  }
+}
+
+pub fn Tally.merge(edit self, other: Tally) {
+  @all_new += other.all_new
+  @all_old += other.all_old
+  @unsafe += other.unsafe
+}
+
+// Counts every run in the scenarios, with or without cuts.
+pub fn tally(scenarios: [Scenario]) -> Tally {
+  var total = Tally {}
+  for scenario in scenarios {
+    total.add(scenario.uncut)
+    for cut in scenario.cuts {
+      total.add(cut.outcome.ending)
+      total.merge(cut.further)
+    }
+  }
+
+  total
+}
+
+// A mix, so that boards switch in both directions.
+const old_slots: [Slot; board_count] = [:a, :b, :a, :b]
+
+// `change` and `table` are what the result is judged by. They don't come from the scheme.
+type Rig { machine: Machine, change: Change, table: Table }
+
+// Returns a scenario in which every trial passes, and then one for each flaw in each new image.
+// `contents` has the new images, in the order of `Board.all`.
+pub fn rehearse(
+  scheme: Scheme,
+  contents: [List<u8>; board_count],
+  change: Change,
+  table: Table,
+  cuts_in_a_row: Int,
+) -> List<Scenario> {
+  require cuts_in_a_row >= 1
+
+  var rig = Rig.used(scheme, contents, change, table)
+  start = rig.machine.checkpoint()
+  rig.stage(scheme, contents)
+  staging_log = rig.machine.take_log()
+  rig.machine.go_back(start)
+  var scenarios = List<Scenario>(), cuts = rig.cut_everywhere(staging_log, cuts_in_a_row)
+  rig.machine.forget_history()
+
+  // A cut in staging never leads to a trial, so only the first scenario has those.
+  staged = rig.machine.checkpoint()
+  for fault in faults(scheme) {
+    rig.machine.fault = fault
+    var uncut = rig.finish()
+    if fault is none and uncut is :all_old { uncut = :unsafe(:wrong_ending) }
+    log = rig.machine.take_log()
+    rig.machine.go_back(staged)
+    cuts.append(rig.cut_everywhere(log, cuts_in_a_row))
+    rig.machine.go_back(staged)
+    scenarios.push(Scenario { fault, uncut, cuts: replace(edit cuts, []) })
+  }
+
+  scenarios
+}
+
+fn faults(scheme: Scheme) -> List<Fault?> {
+  var all: List<Fault?> = [none]
+  for step in scheme.steps.filter(step => step.new is not none) {
+    for flaw in Flaw.all { all.push(Fault { board: step.board, flaw }) }
+  }
+
+  all
+}
+
+// Blank flash would hide mistakes. So this machine has been offered the update before and retreated
+// at the last trial, which leaves images in its spare slots, and records in its journal.
+fn Rig.used(
+  scheme: Scheme,
+  contents: [List<u8>; board_count],
+  change: Change,
+  table: Table,
+) -> Rig {
+  sizes = arrays.map(contents, bytes => Size(bytes.size))
+  var rig = Rig { machine: Machine.new(change.running, old_slots, sizes), change, table }
+  rig.stage(scheme, contents)
+  last = scheme.steps.last_where(step => step.new is not none) else panic("something changes")
+  rig.machine.fault = Fault { board: last.board, flaw: :fails_self_test }
+  _ = rig.recover()
+  rig.machine.fault = none
+  rig.machine.forget_history()
+  rig
+}
+
+fn Rig.stage(edit self, scheme: Scheme, contents: [List<u8>; board_count]) {
+  with Boards, JournalFlash = edit @machine {
+    staging.begin(scheme, contents) catch e { panic("the scheme doesn't fit its own machine: {e}") }
+  }
+}
+
+// Replays a log, and cuts the power before each event and partway through each write.
+fn Rig.cut_everywhere(edit self, log: [Event], cuts_in_a_row: Int) -> List<Cut> {
+  var cuts = List<Cut>()
+  for at, event in log {
+    operation = operation_of(event)
+    during = @pending_action()
+    before = @machine.checkpoint()
+    (outcome, further) = @power_up(cuts_in_a_row - 1)
+    cuts.push(Cut { operation, tear: none, during, outcome, further })
+    @machine.go_back(before)
+
+    if event is :write(area, write) {
+      for tear in Tear.all {
+        @machine.tear(area, write, tear, u64(at))
+        (torn_outcome, torn_further) = @power_up(cuts_in_a_row - 1)
+        cuts.push(Cut { operation, tear, during, outcome: torn_outcome, further: torn_further })
+        @machine.go_back(before)
+      }
+    }
+
+    @machine.replay(event)
+  }
+
+  cuts
+}
+
+fn operation_of(event: Event) -> Operation {
+  match event {
+    :write(area, :erase(sector)) => :erase(area, sector)
+    :write(area, :program(at, _)) => :program(area, at)
+    :trial(board, _) => :trial(board)
+  }
+}
+
+// Brings the power back and lets the main board recover, and then tries cutting that recovery too.
+fn Rig.power_up(edit self, cuts_left: Int) -> (Outcome, Tally) {
+  @machine.power_cycle()
+  woke = @versions()
+  first_action = @pending_action()
+  hazard = @find_hazard()
+  awake = @machine.checkpoint()
+  var ending = @finish()
+  if hazard is some(found) { ending = :unsafe(found) }
+
+  log = @machine.take_log()
+  var further = Tally {}
+  if cuts_left > 0 {
+    @machine.go_back(awake)
+    for cut in @cut_everywhere(log, cuts_left) {
+      further.add(cut.outcome.ending)
+      further.merge(cut.further)
+    }
+  }
+
+  (Outcome { woke, first_action, ending }, further)
+}
+
+// Runs the main board until it has nothing left to do, and returns whether it got there.
+fn Rig.recover(edit self) -> Bool {
+  for _ in 0..=progress.max_tries {
+    with Boards, JournalFlash = edit @machine { updater.resume() } catch e {
+      if e is not PowerCut(_) { return false }
+      @machine.power_cycle()
+      continue
+    }
+
+    return @pending_action() is none
+  }
+
+  false
+}
+
+// Judges where the boards end up, after one more power cut to show that it lasts.
+fn Rig.finish(edit self) -> Ending {
+  if not @recover() { return :unsafe(:unfinished) }
+  @machine.power_cycle()
+  if @find_hazard() is some(hazard) { return :unsafe(hazard) }
+  versions = @versions()
+  if versions == @change.running { return :all_old }
+  if versions == @change.target and @machine.fault is none { return :all_new }
+  :unsafe(:wrong_ending)
+}
+
+// Judges a machine that has just been powered up, and presses Start before anything is repaired.
+fn Rig.find_hazard(edit self) -> Hazard? {
+  versions = @versions() else return :dead_board
+  can_work = @table.find_conflict(versions) is none
+  washes_before = @machine.wash_count
+  _ = with Boards, Drum = edit @machine { wash.press_start(@table) }
+  if (@machine.wash_count > washes_before) != can_work { return :wrong_wash }
+  if not can_work { return :incompatible }
+
+  are_all_confirmed = versions == @change.target and Board.all.all(board => {
+    @machine.has_passed_trial(board) or versions[Int(board)] == @change.running[Int(board)]
+  })
+
+  if are_all_confirmed or @has_all_old_images() { none } else { :early_erase }
+}
+
+fn Rig.has_all_old_images(edit self) -> Bool {
+  with Boards = edit @machine {
+    Board.all.all(board => {
+      Boards.inspect(board, old_slots[Int(board)])?.version == @change.running[Int(board)]
+    })
+  }
+}
+
+fn Rig.versions(edit self) -> Combination? {
+  with Boards = edit @machine { wash.ask_versions() }
+}
+
+fn Rig.pending_action(edit self) -> Action? {
+  :journal(open) = (with JournalFlash = edit @machine { journal.load() }) else return none
+  action = open.progress.next_action()
+  if action is :finished { none } else { action }
+}

@@ -1,0 +1,142 @@
+import ./compatibility { Side }
+import ./samples
+
+const change = Change { running: samples.versions(1), target: samples.versions(2) }
+
+// A table in which no board can be new while one that's before it in this order is old.
+fn table_for(order: [Board]) -> Table {
+  var table = Table.new()
+  for at, board in order {
+    for later in order[at + 1..] {
+      table.allow(Side { board, version: change.target[0] }, Side { board: later, version: none })
+      table.allow(Side { board, version: none }, Side { board: later, version: change.running[0] })
+    }
+  }
+
+  table
+}
+
+fn rehearse_sample(table: Table, cuts_in_a_row: Int) -> List<Scenario> {
+  rehearse(samples.scheme_from(1), samples.contents(1), change, table, cuts_in_a_row)
+}
+
+fn sample_rig() -> Rig {
+  Rig.used(samples.scheme_from(1), samples.contents(1), change, table_for(samples.order))
+}
+
+test "the only safe order survives any two cuts, with or without a failed trial" {
+  scenarios = rehearse_sample(table_for(samples.order), 2)
+  expect scenarios.size == 9 and tally(scenarios).unsafe == 0
+  expect scenarios[0].uncut == :all_new and tally(scenarios[1..]).all_new == 0
+
+  // Staging has 4 writes for each board and 4 for the journal. Each board then has a trial, 3
+  // marks, 2 writes to its selector and an erase.
+  expect scenarios[0].cuts.size == 4 * (4 * 4 + 4) + 4 * (1 + 4 * 6)
+
+  // One cut loses the update only if it comes before the journal is open.
+  for cut in scenarios[0].cuts {
+    expect cut.outcome.ending == if cut.during is none { :all_old } else { :all_new }
+  }
+
+  // Two cuts in one board's trials use up its tries.
+  expect scenarios[0].cuts.any(cut => cut.further.all_old > 0)
+}
+
+test "an unsafe order is caught" {
+  scenarios = rehearse_sample(table_for([:radio, :motor, :display, :heater]), 1)
+  expect scenarios[0].uncut == :all_new and tally(scenarios).unsafe > 0
+  for cut in scenarios[0].cuts {
+    is_bad = cut.outcome.woke is some(woke) and woke.map(version => version.major) == [1, 2, 1, 2]
+    expect is_bad == (cut.outcome.ending == :unsafe(:incompatible))
+  }
+}
+
+test "a dead board, an early erase and a mixed ending are caught" {
+  var rig = sample_rig()
+  start = rig.machine.checkpoint()
+  with Boards = edit rig.machine { Boards.erase(:radio, :b, 0) }
+  expect rig.finish() == :unsafe(:dead_board)
+
+  rig.machine.go_back(start)
+  with Boards = edit rig.machine { Boards.select(:radio, :a) }
+  expect rig.finish() == :unsafe(:wrong_ending)
+  with Boards = edit rig.machine { Boards.erase(:radio, :b, 0) }
+  expect rig.finish() == :unsafe(:early_erase)
+
+  // Every board is now on its new image, but none has had a trial.
+  with Boards = edit rig.machine {
+    for at, board in Board.all { Boards.select(board, old_slots[at].other()) }
+  }
+
+  expect rig.finish() == :unsafe(:early_erase)
+}
+
+// Cuts the power in a copy of the whole machine, with no checkpoints.
+fn plain_cut(rig: Rig, log: [Event], at: Int, tear: Tear?) -> Rig {
+  var cut = copy rig
+  for event in log[..at] { cut.machine.replay(event) }
+  if tear is some(how) and log[at] is :write(area, write) {
+    cut.machine.tear(area, write, how, u64(at))
+  }
+
+  cut.machine.power_cycle()
+  cut
+}
+
+// Runs whatever the main board has left to do, or else offers it the update if it hasn't had it.
+fn next_log(rig: Rig) -> List<Event> {
+  var ahead = copy rig
+  if ahead.pending_action() is none and ahead.versions() == change.running {
+    ahead.stage(samples.scheme_from(1), samples.contents(1))
+  }
+
+  _ = ahead.recover()
+  ahead.machine.take_log()
+}
+
+test "the rehearsal agrees with cutting a fresh copy of the machine each time" {
+  var rig = sample_rig()
+  rig.stage(samples.scheme_from(1), samples.contents(1))
+  _ = rig.machine.take_log()
+  scenario = rehearse_sample(rig.table, 1)[each(0..9)]
+  rig.machine.fault = scenario.fault
+  log = next_log(rig)
+  var expected = List<(Combination?, Ending)>()
+  for at, event in log {
+    tears: List<Tear?> = if event is :write(_, _) {
+      [none, :early, :late, :scattered]
+    } else {
+      [none]
+    }
+
+    for tear in tears {
+      var cut = plain_cut(rig, log, at, tear)
+      expected.push((cut.versions(), cut.finish()))
+    }
+  }
+
+  cuts = scenario.cuts.filter(cut => cut.during is not none)
+  expect cuts.map(cut => (cut.outcome.woke, cut.outcome.ending)) == expected
+}
+
+test "after any run of cuts and fresh offers, the update can still be made" (
+  cuts: [(u8, Tear?, Fault?)],
+) {
+  var rig = sample_rig()
+  for (at, tear, fault) in cuts {
+    rig.machine.fault = fault
+    log = next_log(rig)
+    if log.is_empty() { break }
+    rig = plain_cut(rig, log, Int(at) % log.size, tear)
+    expect rig.find_hazard() is none
+  }
+
+  rig.machine.fault = none
+  if rig.finish() is :all_old { rig.stage(samples.scheme_from(1), samples.contents(1)) }
+  expect rig.finish() == :all_new
+
+  // The update after it goes back to the first slots.
+  samples.begin(edit rig.machine, samples.scheme_from(2), 2)
+  samples.resume(edit rig.machine)
+  expect samples.wake(edit rig.machine) == samples.versions(3)
+}
