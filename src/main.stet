@@ -1,7 +1,7 @@
-// fourboards FOLDER [--out FILE]
+// fourboards FOLDER [--out FILE] [--cuts N] [--each]
 //
-// Reads the update in a folder, searches for a safe order in which to switch the boards, and saves
-// it as a boot journal scheme.
+// Reads the update in a folder, searches for a safe order in which to switch the boards, prints it
+// as a boot journal scheme, and rehearses that. It saves the scheme only if every run was safe.
 import cli
 import io
 import system
@@ -9,15 +9,21 @@ import ./boards { board_count }
 import ./image { Image }
 import ./manifest { Manifest }
 import ./planner { Change }
+import ./rehearsal
 import ./report
 
 const manifest_name = "update.txt"
 
 // Plans and rehearses a firmware update of a washing machine's four boards.
 data Options {
-  folder: cli.File,  // holds update.txt and the new images
-  out: cli.File?,    // save the scheme in this file
+  folder: cli.File,      // holds update.txt and the new images
+  out: cli.File?,        // save the scheme in this file
+  cuts: CutsInARow = 2,  // rehearse up to N power cuts in a row
+  each: Bool,            // list each interruption on a line of its own
 }
+
+// Each one multiplies the work by about 20, so more than this would take days.
+type CutsInARow = Int where 1 <= it <= 6
 
 Options is cli.Cli { folder as "FOLDER", out as "-o --out FILE" }
 
@@ -84,6 +90,14 @@ fn run(options: Options) {
 
   print(report.order_text(order, change))
   scheme = planner.make_scheme(order, change.running, images.described)
+  print(report.scheme_text(scheme))
+
+  scenarios = rehearsal.rehearse(scheme, images.contents, change, update.table, options.cuts)
+  print(report.rehearsal_text(scenarios, scheme, options.each))
+  if rehearsal.tally(scenarios).unsafe > 0 {
+    fail Stop { exit_code: 4, message: "the rehearsal went wrong, so nothing was changed" }
+  }
+
   if options.out is some(out) {
     io.save(out.path(), scheme.encode()) catch e {
       fail Stop { exit_code: 3, message: "the scheme wasn't saved: {e}" }

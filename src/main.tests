@@ -6,6 +6,19 @@ import ./scheme
 
 const washer: Str = embed "../examples/washer/update.txt"
 
+const radio_only = """
+  board motor 1.4
+  board display 5.0
+  board heater 1.0
+  board radio 3.1 -> 4.0 radio.bin
+  talk motor * display *
+  talk motor * heater *
+  talk motor * radio *
+  talk display * heater *
+  talk display * radio *
+  talk heater * radio *
+  """
+
 fn with_tool(scene: fn()) {
   files = [
     ("washer/update.txt", washer),
@@ -91,7 +104,10 @@ test "saves the scheme" with scenarios {
 }
 
 test "whatever fails, the file has the old scheme or the new one" with scenarios {
-  with_tool(() => check_all_or_nothing("washer --out scheme"))
+  with_tool(() => {
+    write_file("washer/update.txt", radio_only)
+    check_all_or_nothing("washer --cuts 1 --out scheme")
+  })
 }
 
 test "an input isn't overwritten" with scenarios {
@@ -109,5 +125,28 @@ test "an image that's empty, missing or outside the folder is refused" with scen
     expect run_command("washer") == refusal("\"washer/gone.bin\": no such file or folder")
     write_file("washer/update.txt", washer.replace("motor.bin", "../scheme"))
     expect run_command("washer") == refusal("update.txt: ../scheme isn't a name inside the folder")
+  })
+}
+
+test "boards that stay are passed over, and --each lists every cut" with scenarios {
+  with_tool(() => {
+    write_file("washer/update.txt", radio_only)
+    result = run_command("washer --cuts 1 --each")
+    lines = result.stdout.lines().map(line => line.words().list().join(" "))
+    expect result.exit_code == 0
+    expect lines.has("1. motor stays on 1.4") and lines.has("nothing try radio restore radio")
+    expect lines.has("radio fails its self-test all old 37 old")
+    expect lines.has("45 trying radio 1.4 5.0 1.0 3.1 continues all new - in radio's trial boot")
+
+    // The three scenarios are also run with no cut.
+    cut_count = lines.count(line => line.cut(' ').0.to_int() is not none)
+    expect result.stdout.contains("Of {cut_count + 3} runs in all")
+  })
+}
+
+test "a failure to save the scheme exits with 3" with scenarios {
+  with_tool(() => {
+    result = run_command("washer --cuts 1 --out gone/scheme")
+    expect result.exit_code == 3 and result.stderr.contains("the scheme wasn't saved")
   })
 }

@@ -61,15 +61,23 @@ pub fn Tally.merge(edit self, other: Tally) {
   @unsafe += other.unsafe
 }
 
+// Counts the runs that begin with these cuts.
+pub fn tally_cuts(cuts: [Cut]) -> Tally {
+  var total = Tally {}
+  for cut in cuts {
+    total.add(cut.outcome.ending)
+    total.merge(cut.further)
+  }
+
+  total
+}
+
 // Counts every run in the scenarios, with or without cuts.
 pub fn tally(scenarios: [Scenario]) -> Tally {
   var total = Tally {}
   for scenario in scenarios {
     total.add(scenario.uncut)
-    for cut in scenario.cuts {
-      total.add(cut.outcome.ending)
-      total.merge(cut.further)
-    }
+    total.merge(tally_cuts(scenario.cuts))
   }
 
   total
@@ -198,10 +206,7 @@ fn Rig.power_up(edit self, cuts_left: Int) -> (Outcome, Tally) {
   var further = Tally {}
   if cuts_left > 0 {
     @machine.go_back(awake)
-    for cut in @cut_everywhere(log, cuts_left) {
-      further.add(cut.outcome.ending)
-      further.merge(cut.further)
-    }
+    further = tally_cuts(@cut_everywhere(log, cuts_left))
   }
 
   (Outcome { woke, first_action, ending }, further)

@@ -1,8 +1,25 @@
 #!/bin/sh
-# Runs the built program, $PROGRAM, on the examples. It starts in an empty folder.
+# Runs the built program, $PROGRAM, on the examples and on large images. It starts in an empty folder.
 set -eu
 examples=$(dirname "$0")/../examples
 
 "$PROGRAM" "$examples/washer" --out scheme > out
-grep -qF 'motor 1.4 -> 2.0' out
+diff "$(dirname "$0")/washer.out" out
 test "$(wc -c < scheme)" -eq 92
+
+code=0
+"$PROGRAM" "$examples/deadlock" --out unsafe > out 2> err || code=$?
+test "$code" -eq 1
+test ! -e unsafe
+grep -q 'no safe order exists' err
+
+"$PROGRAM" "$examples/washer" --cuts 3 | grep -q 'and 0 were unsafe'
+
+# Four images of 16 MiB, which is more than such boards have.
+mkdir large
+cp "$examples/washer/update.txt" large
+for board in motor display heater radio; do
+  yes "$board" | head -c 16777216 > "large/$board.bin"
+done
+"$PROGRAM" large > out
+grep -q 'Of 1,139,577 runs in all, .* and 0 were unsafe' out

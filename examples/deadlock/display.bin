@@ -1,0 +1,1 @@
+This stands in for the display board's new firmware.

@@ -1,0 +1,1 @@
+This stands in for the heater board's new firmware.

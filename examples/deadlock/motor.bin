@@ -1,0 +1,1 @@
+This stands in for the motor board's new firmware.
