@@ -17,6 +17,8 @@ pub table Slot {
 }
 
 pub fn Slot.other(self) -> Slot {
+  claim result != self
+
   if self is :a { :b } else { :a }
 }
 

@@ -76,6 +76,11 @@ fn print(text: Str) {
 }
 
 fn run(options: Options) {
+  // Nothing is saved unless there's a safe order, and its rehearsal went well.
+  claim before io.save(_, _) { last planner.find_order returned some(_) }
+  claim before io.save(_, _) { last rehearsal.tally returned total and total.unsafe <= 0 }
+  claim never uses files except [files.read, io.is_same_file, io.save]
+
   folder = options.folder.path()
   update = read_manifest(folder)
   images = read_images(folder, update)

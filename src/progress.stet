@@ -62,6 +62,12 @@ pub fn Progress.next_action(self) -> Action {
   }
 }
 
+// The most marks that can still be written. It falls with each one, so every update comes to an
+// end.
+pub spec fn Progress.marks_left(self) -> Int {
+  mark_count - (@confirmed * marks_per_step + @tries + Int(@is_retreating) + @settled)
+}
+
 pub fn Progress.allows(self, mark: Mark) -> Bool {
   match mark {
     :trying => @next_action() is :try_new(_)
@@ -104,6 +110,8 @@ pub fn read(marks: [u8; mark_count]) -> Progress? {
 
   for mark in [Mark.trying, :retreating, :settled] {
     while progress.allows(mark) and marks[progress.place_of(mark)] != blank {
+      decreases progress.marks_left()
+
       progress = progress.after(mark)
     }
   }

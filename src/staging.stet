@@ -17,7 +17,22 @@ pub type Refusal =
 
 // `contents` has the new images, in the order of `Board.all`.
 pub fn begin(scheme: Scheme, contents: [List<u8>; board_count]) fails Refusal {
+  // Staging switches nothing, and never writes to the slot that a board is running from.
+  claim Boards.select never called and Boards.trial_boot never called
+  claim before Boards.erase(board, slot, _) {
+    any Boards.running(asked) returned answer { asked == board and answer?.slot == slot.other() }
+  }
+
+  claim before Boards.program(board, slot, _, _) {
+    any Boards.running(asked) returned answer { asked == board and answer?.slot == slot.other() }
+  }
+
   // An unfinished update may have its old images in the slots that look spare.
+  claim before Boards.erase(_, _, _) {
+    last journal.load returned found
+      and if found is :journal(open) { open.progress.next_action() is :finished }
+  }
+
   if journal.load() is :journal(open) and open.progress.next_action() is not :finished {
     fail :update_in_progress
   }

@@ -1,7 +1,9 @@
 // The second half of an update: the main board switches the boards one at a time, or switches them
 // back. It runs after staging and at every power-up, and knows only what's in the journal.
+import ./boards { board_count }
 import ./bus { Boards, Running }
 import ./journal { Journal }
+import ./recovery { step_in_doubt }
 
 // Neither can come from a power cut or a failed trial. The main board leaves everything as it is.
 pub type Halt =
@@ -9,17 +11,75 @@ pub type Halt =
   | boards_disagree  // The journal says that every board is on its new image, and one isn't.
 
 pub fn resume() {
+  claim terminates
+
   var open = match journal.load() {
     :nothing => return
     :damaged => fail Halt.damaged_journal
     :journal(found) => copy found
   }
 
-  while open.progress.next_action() is not :finished { act(edit open) }
+  while open.progress.next_action() is not :finished {
+    decreases open.progress.marks_left()
+
+    act(edit open)
+  }
 }
 
 // Takes the next action, and marks it in the journal. It's safe to repeat one that was cut short.
 fn act(edit open: Journal) {
+  spec turn = step_in_doubt((old open).progress)
+  spec steps = (old open).scheme.steps
+  spec old_slots = (old open).old_slots
+  spec is_retreating = (old open).progress.is_retreating
+
+  // Only the board in doubt is switched: to its old slot in a retreat, and otherwise to the new
+  // image once that has passed its trial.
+  claim before Boards.select(board, slot) {
+    0 <= turn < board_count
+      and board == steps[turn].board
+      and if is_retreating {
+        slot == old_slots[turn]
+      } else {
+        slot != old_slots[turn] and Boards.trial_boot(board, slot) returned true
+      }
+  }
+
+  claim before Boards.trial_boot(board, slot) {
+    0 <= turn < board_count
+      and board == steps[turn].board
+      and slot != old_slots[turn]
+      and not is_retreating
+  }
+
+  // A board is marked as confirmed or restored only once it has been switched.
+  claim before journal.mark(_, new) {
+    if new is :confirmed {
+      0 <= turn < board_count and (steps[turn].new is none or Boards.select called)
+    }
+  }
+
+  claim before journal.mark(_, new) {
+    if new is :settled and is_retreating { Boards.select called }
+  }
+
+  // A failed trial turns the update around, and nothing turns it back.
+  claim if is_retreating or Boards.trial_boot returned false { open.progress.is_retreating }
+
+  // Only an old slot is erased, and only once every board has confirmed and runs its new image.
+  claim before Boards.erase(board, slot, _) {
+    turn == board_count
+      and all_run_new_images returned true
+      and any at in 0..board_count { board == steps[at].board and slot == old_slots[at] }
+  }
+
+  claim if succeeds and (old open).progress.next_action() is not :finished {
+    open.progress.marks_left() < (old open).progress.marks_left()
+  }
+
+  claim Boards.program never called
+  claim open.scheme.steps == steps and open.old_slots == old_slots
+
   match open.progress.next_action() {
     :try_new(at) => {
       step = open.scheme.steps[at]
@@ -54,6 +114,16 @@ fn act(edit open: Journal) {
 
 // Asks the boards themselves, so that not even a stray mark can get an old image erased.
 fn all_run_new_images(open: Journal) -> Bool {
+  claim if result {
+    every at, step in open.scheme.steps {
+      if step.new is some(new) {
+        any Boards.running(asked) returned answer {
+          asked == step.board and answer == Running { slot: open.old_slots[at].other(), image: new }
+        }
+      }
+    }
+  }
+
   for at, step in open.scheme.steps {
     new = step.new else continue
     if Boards.running(step.board) != (Running { slot: open.old_slots[at].other(), image: new }) {
