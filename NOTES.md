@@ -13,5 +13,25 @@
 2. However often the power fails, the boards wake up in a combination that can work together.
 3. No old image is erased until all the boards have confirmed their new ones.
 4. Once the power stays on, every board ends up on its new image, or every board on its old one.
-   If a trial boot fails, it's the old one.
+   If a new image keeps failing its trial boot, it's the old one.
 5. I'm told that there's no safe order exactly when there's none, and then nothing is changed.
+
+## Other rules
+- A power cut before the journal is written leaves the old images running. The main board isn't
+  assumed to keep the download, so the update has to be offered again.
+- A failed trial whose mark was lost to a power cut counts as a trial that was cut short.
+- A retreat leaves the new images in the spare slots, unselected.
+- Erasing an old image erases the sector with its header. The next update erases what else it needs.
+- The main board refuses an update while one is unfinished, or if a board isn't running the version
+  that the scheme was made for.
+- If the journal's marks are impossible, or a board isn't on the image that they say it confirmed,
+  the main board leaves the update as it is. The Start button still goes by the running versions.
+- A version is MAJOR.MINOR or MAJOR.MINOR.PATCH, each up to 65535 with no leading zero. 1.4 is 1.4.0.
+- At least one board has to get a new image. That may be a lower version, but not the same one.
+- An image has from 1 byte to 4 GiB less one. Its name has no space or `#`, and is inside the folder.
+- Of several safe orders, the one that's chosen comes first by motor, display, heater, radio.
+- `--out` may not name one of the inputs.
+- The simulated flash has 4 KiB sectors and 256-byte pages, and each slot is made to fit its image.
+  A torn bit reads the same every time. All five boards lose power together.
+- The simulated machine has retreated from the same update before, so its flash isn't blank. Its old
+  images are stand-ins, and a trial passes unless the rehearsal makes it fail.
