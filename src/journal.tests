@@ -1,7 +1,6 @@
-import arrays
-import ./boards { Board, Version }
+import ./boards { Version }
 import ./flash { Tear }
-import ./scheme { Step }
+import ./planner
 
 // Takes `writes_left` more writes, tears the next, and ignores the rest.
 type FadingFlash {
@@ -23,9 +22,11 @@ FadingFlash is JournalFlash {
 with JournalFlash = FadingFlash {}
 
 fn scheme_from(major: u16) -> Scheme {
-  order = [Board.radio, :motor, :heater, :display]
-  old_version = Version { major, minor: 0 }
-  Scheme { steps: arrays.map(order, board => Step { board, old_version, new: none }) }
+  planner.make_scheme(
+    [:radio, :motor, :heater, :display],
+    [Version { major, minor: 0 }; 4],
+    [none; 4],
+  )
 }
 
 test "a journal reads back as it was written" (old_slots: [Slot; 4]) {

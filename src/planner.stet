@@ -3,7 +3,6 @@
 // Each board switches once. Letting boards switch back and forth wouldn't help: a conflict only
 // ever says that one board can't be new while another is old, and in a ring of those, no board can
 // be the first to move.
-import arrays
 import ./boards { Board, Combination, board_count }
 import ./compatibility { Conflict, Table }
 import ./image { Image }
@@ -114,11 +113,10 @@ pub fn make_scheme(order: Order, running: Combination, images: [Image?; board_co
     result.steps[at] == Step { board, old_version: running[Int(board)], new: images[Int(board)] }
   }
 
-  Scheme {
-    steps: arrays.map(order, board => Step {
-      board,
-      old_version: running[Int(board)],
-      new: images[Int(board)],
-    }),
+  var steps = [Step { board: :motor, old_version: running[0], new: none }; board_count]
+  for at, board in order {
+    steps[at] = Step { board, old_version: running[Int(board)], new: images[Int(board)] }
   }
+
+  Scheme { steps }
 }

@@ -3,7 +3,6 @@
 // The code is deterministic, so a run that's cut short is the start of one that isn't. Each run is
 // therefore made once and logged. The log is then replayed, and at each event the rehearsal cuts
 // the power, lets the main board recover, judges the result and goes back.
-import arrays
 import ./boards { Board, Combination, board_count }
 import ./bootloader { Slot }
 import ./bus { Boards, PowerCut }
@@ -141,7 +140,8 @@ fn Rig.used(
   change: Change,
   table: Table,
 ) -> Rig {
-  sizes = arrays.map(contents, bytes => Size(bytes.size))
+  var sizes = [Size(0); board_count]
+  for at, bytes in contents { sizes[at] = bytes.size }
   var rig = Rig { machine: Machine.new(change.running, old_slots, sizes), change, table }
   rig.stage(scheme, contents)
   last = scheme.steps.last_where(step => step.new is not none) else panic("something changes")

@@ -1,5 +1,4 @@
 // An update for the tests, from version N.0 to the next on each board.
-import arrays
 import ./boards { Board, Combination, Version }
 import ./bus { Boards }
 import ./image { Image }
@@ -17,7 +16,12 @@ const image_size = 300
 pub fn versions(major: u16) -> Combination { [Version { major, minor: 0 }; 4] }
 
 pub fn contents(from: u16) -> [List<u8>; 4] {
-  arrays.map([0, 1, 2, 3], at => List.filled_by(image_size, i => u8.wrap(i * 7 + at + from)))
+  var images: [List<u8>; 4] = [[], [], [], []]
+  for at in 0..4 {
+    images[at] = List.filled_by(image_size, i => u8.wrap(i * 7 + at + from))
+  }
+
+  images
 }
 
 pub fn scheme_from(from: u16, stays: [Board] = []) -> Scheme {
