@@ -56,8 +56,8 @@ src/staging.stet, src/updater.stet and src/wash.stet, and src/machine.stet simul
   however often, and end all new or all old. That's proved of a model (src/recovery.stet), which
   assumes that the journal reads back as written and that a torn switch leaves one slot or the other.
 - The updater erases an old image only when the journal has every board confirmed, and every updated
-  board has just said that it runs its new image. Staging never writes to a slot that a board said it
-  was running, and erases nothing while the journal shows an unfinished update.
+  board has just said that it runs its new image. Staging writes only to the other slot from the one
+  that a board said it was running, and erases no slot while the journal shows an unfinished update.
 - No bytes can crash the readers of a scheme, a slot or the journal's marks.
 
 ## What's only tested

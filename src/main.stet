@@ -78,7 +78,7 @@ fn print(text: Str) {
 fn run(options: Options) {
   // Nothing is saved unless there's a safe order, and its rehearsal went well.
   claim before io.save(_, _) { last planner.find_order returned some(_) }
-  claim before io.save(_, _) { last rehearsal.tally returned total and total.unsafe <= 0 }
+  claim before io.save(_, _) { last rehearsal.tally returned total and total.unsafe == 0 }
   claim never uses files except [files.read, io.is_same_file, io.save]
 
   folder = options.folder.path()
@@ -99,7 +99,7 @@ fn run(options: Options) {
 
   scenarios = rehearsal.rehearse(scheme, images.contents, change, update.table, options.cuts)
   print(report.rehearsal_text(scenarios, scheme, options.each))
-  if rehearsal.tally(scenarios).unsafe > 0 {
+  if rehearsal.tally(scenarios).unsafe != 0 {
     fail Stop { exit_code: 4, message: "the rehearsal went wrong, so nothing was changed" }
   }
 
