@@ -49,3 +49,9 @@ pub fn wake(edit machine: Machine) -> Combination? {
   machine.power_cycle()
   with Boards = edit machine { wash.ask_versions() }
 }
+
+pub fn add_stray_marks(edit machine: Machine, places: [Int]) {
+  for place in places {
+    machine.replay(:write(:journal, :program(journal.marks_at + place, [0])))
+  }
+}

@@ -6,14 +6,21 @@ import ./bootloader { Slot }
 import ./bus { Boards }
 import ./flash { page_size }
 import ./image { Image }
-import ./journal
+import ./journal { JournalFlash }
 import ./scheme { Scheme }
 
 pub type Refusal =
   | update_in_progress
+  | damaged_journal       // There's no telling whether an update is in progress.
   | wrong_version(Board)  // It isn't running what the plan was made for.
   | wrong_image(Board)    // Its image isn't the one that the scheme describes.
   | not_stored(Board)     // Its image didn't read back from the spare slot.
+
+spec fn found_no_open_update() -> Bool {
+  last journal.load returned found
+    and (found is :nothing
+      or (found is :journal(open) and open.progress.next_action() is :finished))
+}
 
 // `contents` has the new images, in the order of `Board.all`.
 pub fn begin(scheme: Scheme, contents: [List<u8>; board_count]) fails Refusal {
@@ -27,14 +34,16 @@ pub fn begin(scheme: Scheme, contents: [List<u8>; board_count]) fails Refusal {
     any Boards.running(asked) returned answer { asked == board and answer?.slot == slot.other() }
   }
 
-  // An unfinished update may have its old images in the slots that look spare.
-  claim before Boards.erase(_, _, _) {
-    last journal.load returned found
-      and if found is :journal(open) { open.progress.next_action() is :finished }
-  }
+  // An unfinished update may have its old images in the slots that look spare, and only its journal
+  // says so. Neither is touched unless there's known to be no such update.
+  claim before Boards.erase(_, _, _) { found_no_open_update() }
+  claim before Boards.program(_, _, _, _) { found_no_open_update() }
+  claim before JournalFlash.write(_) { found_no_open_update() }
 
-  if journal.load() is :journal(open) and open.progress.next_action() is not :finished {
-    fail :update_in_progress
+  match journal.load() {
+    :nothing => {}
+    :damaged => fail :damaged_journal
+    :journal(open) => if open.progress.next_action() is not :finished { fail :update_in_progress }
   }
 
   var old_slots = [Slot.a; board_count]

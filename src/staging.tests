@@ -1,4 +1,5 @@
 import ./journal { JournalFlash }
+import ./machine { Machine }
 import ./samples
 
 test "staging fills the spare slots and opens the journal, and switches nothing" {
@@ -29,4 +30,27 @@ test "the journal isn't opened if an image doesn't read back"
   Boards.inspect.answer_next(none)
   expect begin(samples.scheme_from(1), samples.contents(1)) fails :not_stored(:radio)
   expect journal.load() is :nothing
+}
+
+// The sample update is staged and only radio has switched, so its spare slot has its old image.
+fn half_updated() -> Machine {
+  var machine = samples.new_machine()
+  samples.begin(edit machine, samples.scheme_from(1), 1)
+  with Boards = edit machine { Boards.select(:radio, :b) }
+  _ = machine.take_log()
+  machine
+}
+
+// Offers a radio update that was made for the versions of `half_updated`.
+fn offer_radio_update(edit machine: Machine) {
+  var steps = samples.scheme_from(1, stays: Board.all).steps
+  steps[0] = samples.scheme_from(2).steps[0]
+  samples.begin(edit machine, Scheme { steps }, 2)
+}
+
+test "impossible marks don't let the next update erase an old image" {
+  var machine = half_updated()
+  samples.add_stray_marks(edit machine, [0, 2, 11])
+  expect offer_radio_update(edit machine) fails :damaged_journal
+  expect machine.take_log().is_empty()
 }

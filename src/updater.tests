@@ -1,7 +1,6 @@
 import ./boards { Board }
 import ./bootloader { Slot }
 import ./bus { PowerCut }
-import ./journal { JournalFlash }
 import ./machine { Fault, Machine }
 import ./samples
 
@@ -63,16 +62,10 @@ test "an image that trips the power gets two tries" {
   expect samples.wake(edit machine) == samples.versions(1)
 }
 
-fn add_stray_marks(edit machine: Machine, places: [Int]) {
-  for place in places {
-    machine.replay(:write(:journal, :program(journal.marks_at + place, [0])))
-  }
-}
-
 test "stray marks don't get an old image erased" {
   var damaged = staged(), misleading = staged()
-  add_stray_marks(edit damaged, [11])
-  add_stray_marks(edit misleading, [2, 5, 8, 11])
+  samples.add_stray_marks(edit damaged, [11])
+  samples.add_stray_marks(edit misleading, [2, 5, 8, 11])
   expect samples.resume(edit damaged) fails :damaged_journal
   expect samples.resume(edit misleading) fails :boards_disagree
   expect damaged.take_log().is_empty() and misleading.take_log().is_empty()
