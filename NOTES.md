@@ -24,7 +24,9 @@
 - Erasing an old image erases the sector with its header. The next update erases what else it needs.
 - The main board refuses an update while one is unfinished, if the journal is damaged, or if a board
   isn't running the version that the scheme was made for.
-- If the journal's marks are impossible, or a board isn't on the image that they say it confirmed,
+- A journal is damaged if its marks are impossible, or if its scheme can't be read and its marks show
+  an update under way.
+- If the journal is damaged, or a board isn't on the image that they say it confirmed,
   the main board leaves the update as it is. The Start button still goes by the running versions.
 - A version is MAJOR.MINOR or MAJOR.MINOR.PATCH, each up to 65535 with no leading zero. 1.4 is 1.4.0.
 - At least one board has to get a new image. That may be a lower version, but not the same one.

@@ -27,22 +27,38 @@ pub data Journal { scheme: Scheme, old_slots: [Slot; board_count], progress: Pro
 
 pub type Found = nothing | journal(Journal) | damaged
 
-pub fn load() -> Found {
-  var head = [blank; head_size]
-  JournalFlash.read(0, edit head)
-  slot_bits = flash.unseal(head, slots_at) else return :nothing
-  saved = scheme.decode(head[..slots_at]) else return :nothing
+// What's in use of each sector.
+pub type Head = [u8; head_size]
+pub type Marks = [u8; mark_count]
 
+pub fn load() -> Found {
+  var head = [blank; head_size], marks = [blank; mark_count]
+  JournalFlash.read(0, edit head)
+  JournalFlash.read(marks_at, edit marks)
+  decode(head, marks)
+}
+
+pub fn decode(head: Head, marks: Marks) -> Found {
+  now = progress.read(marks)
+  if flash.unseal(head, slots_at) is some(slot_bits)
+      and scheme.decode(head[..slots_at]) is some(saved) {
+    return :journal(Journal {
+      scheme: saved,
+      old_slots: unpack_slots(slot_bits),
+      progress: now else return :damaged,
+    })
+  }
+
+  // A cut in `start` leaves part of a head only beside marks that are finished or blank. Beside any
+  // others, it's the head of an update that may have switched some boards.
+  is_idle = now is some(found) and (found == Progress {} or found.next_action() is :finished)
+  if is_idle or head.all(byte => byte == blank) { :nothing } else { :damaged }
+}
+
+fn unpack_slots(slot_bits: u32) -> [Slot; board_count] {
   var old_slots = [Slot.a; board_count]
   for step, edit slot in old_slots { slot = Slot.all[(slot_bits >> step) & 1] }
-
-  var marks = [blank; mark_count]
-  JournalFlash.read(marks_at, edit marks)
-  :journal(Journal {
-    scheme: saved,
-    old_slots,
-    progress: progress.read(marks) else return :damaged,
-  })
+  old_slots
 }
 
 // Replaces a finished journal. The new one takes effect with the last write.

@@ -56,3 +56,14 @@ test "a stray mark is reported as damage" {
   JournalFlash.cells[marks_at + 11] = 0xfe
   expect load() is :damaged
 }
+
+test "a flipped bit in the head of an update that has begun is reported as damage" {
+  start(scheme_from(1), [Slot.a; 4])
+  var now = Progress {}
+  mark(edit now, :trying)
+  for bit in 0..head_size * 8 {
+    JournalFlash.cells[bit / 8] ^= u8(1) << (bit % 8)
+    expect load() is :damaged
+    JournalFlash.cells[bit / 8] ^= u8(1) << (bit % 8)
+  }
+}

@@ -54,3 +54,11 @@ test "impossible marks don't let the next update erase an old image" {
   expect offer_radio_update(edit machine) fails :damaged_journal
   expect machine.take_log().is_empty()
 }
+
+test "a damaged head doesn't let the next update erase an old image" {
+  var machine = half_updated()
+  samples.add_stray_marks(edit machine, [0, 2])
+  machine.tear(:journal, :program(each(0, journal.slots_at), [0, 0]), :early, 0)
+  expect offer_radio_update(edit machine) fails :damaged_journal
+  expect machine.take_log().is_empty()
+}
