@@ -7,6 +7,9 @@
   never talk to each other need a line that says any versions will do.
 - **May boards pass through a bad combination while no wash is running?** Here they may not, since
   the power could fail just then, and "every interruption leaves a combination that can work".
+- **How does a machine with a damaged journal get updated again?** Here it doesn't, until someone
+  services it and erases the journal, since its spare slots may hold old images that are still needed.
+  The same goes for one whose boards contradict a finished journal, as a replaced board may.
 
 ## Rules that must always hold
 1. My machine never starts a wash with an incompatible pair of boards.
@@ -26,8 +29,10 @@
   isn't running the version that the scheme was made for.
 - A journal is damaged if its marks are impossible, or if its scheme can't be read and its marks show
   an update under way.
-- If the journal is damaged, or a board isn't on the image that they say it confirmed,
-  the main board leaves the update as it is. The Start button still goes by the running versions.
+- If the journal is damaged, or a board isn't on the image that its marks say it confirmed, the main
+  board leaves the update as it is, and refuses another. The Start button still goes by the running
+  versions. A retreat that has begun does carry on, since it erases nothing, and may revive a board.
+- After a retreat, another update is refused unless each updated board is back in its old slot.
 - A version is MAJOR.MINOR or MAJOR.MINOR.PATCH, each up to 65535 with no leading zero. 1.4 is 1.4.0.
 - At least one board has to get a new image. That may be a lower version, but not the same one.
 - An image has from 1 byte to 4 GiB less one. Its name has no space or `#`, and is inside the folder.

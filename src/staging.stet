@@ -7,19 +7,30 @@ import ./bus { Boards }
 import ./flash { page_size }
 import ./image { Image }
 import ./journal { JournalFlash }
+import ./roll_call
 import ./scheme { Scheme }
 
 pub type Refusal =
   | update_in_progress
   | damaged_journal       // There's no telling whether an update is in progress.
+  | boards_disagree       // The journal says that an update has ended, and a board says otherwise.
   | wrong_version(Board)  // It isn't running what the plan was made for.
   | wrong_image(Board)    // Its image isn't the one that the scheme describes.
   | not_stored(Board)     // Its image didn't read back from the spare slot.
 
+// There's no journal, or it has a finished update and the boards have borne that out.
 spec fn found_no_open_update() -> Bool {
-  last journal.load returned found
-    and (found is :nothing
-      or (found is :journal(open) and open.progress.next_action() is :finished))
+  last journal.load returned found and match found {
+    :nothing => true
+    :damaged => false
+    :journal(ended) => ended.progress.next_action() is :finished
+      and if ended.progress.is_retreating {
+        roll_call.all_run_old_slots(ended) returned true
+      } else {
+        ended.progress.confirmed == board_count
+          and roll_call.confirmed_run_new_images(ended) returned true
+      }
+  }
 }
 
 // `contents` has the new images, in the order of `Board.all`.
@@ -40,11 +51,7 @@ pub fn begin(scheme: Scheme, contents: [List<u8>; board_count]) fails Refusal {
   claim before Boards.program(_, _, _, _) { found_no_open_update() }
   claim before JournalFlash.write(_) { found_no_open_update() }
 
-  match journal.load() {
-    :nothing => {}
-    :damaged => fail :damaged_journal
-    :journal(open) => if open.progress.next_action() is not :finished { fail :update_in_progress }
-  }
+  refuse_if_update_is_open()
 
   var old_slots = [Slot.a; board_count]
   for at, step in scheme.steps {
@@ -65,6 +72,23 @@ pub fn begin(scheme: Scheme, contents: [List<u8>; board_count]) fails Refusal {
   }
 
   journal.start(scheme, old_slots)
+}
+
+fn refuse_if_update_is_open() fails Refusal {
+  match journal.load() {
+    :nothing => {}
+    :damaged => fail :damaged_journal
+    :journal(found) => {
+      if found.progress.next_action() is not :finished { fail :update_in_progress }
+      boards_agree = if found.progress.is_retreating {
+        roll_call.all_run_old_slots(found)
+      } else {
+        roll_call.confirmed_run_new_images(found)
+      }
+
+      if not boards_agree { fail :boards_disagree }
+    }
+  }
 }
 
 fn store(board: Board, slot: Slot, new: Image, contents: [u8]) {

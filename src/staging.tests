@@ -1,5 +1,6 @@
 import ./journal { JournalFlash }
 import ./machine { Machine }
+import ./progress
 import ./samples
 
 test "staging fills the spare slots and opens the journal, and switches nothing" {
@@ -61,4 +62,24 @@ test "a damaged head doesn't let the next update erase an old image" {
   machine.tear(:journal, :program(each(0, journal.slots_at), [0, 0]), :early, 0)
   expect offer_radio_update(edit machine) fails :damaged_journal
   expect machine.take_log().is_empty()
+}
+
+test "marks that wrongly say that an update has ended don't let the next one erase an old image" {
+  var machine = half_updated()
+  retreated: List<Int> = [0, 12, 13]
+  completed: List<Int> = [0, 2, 5, 8, 11, 13, 14, 15, 16]
+  samples.add_stray_marks(edit machine, each(retreated, completed))
+  expect offer_radio_update(edit machine) fails :boards_disagree
+  expect machine.take_log().is_empty()
+}
+
+test "no set of marks lets the next update erase an old image" {
+  var machine = half_updated()
+  start = machine.checkpoint()
+  for chosen in 0..1 << progress.mark_count {
+    places = List.filled_by(progress.mark_count, place => place)
+    samples.add_stray_marks(edit machine, places.filter(place => (chosen >> place) & 1 == 1))
+    with Boards, JournalFlash = edit machine { expect refuse_if_update_is_open() fails _ }
+    machine.go_back(start)
+  }
 }

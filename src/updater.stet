@@ -4,11 +4,12 @@ import ./boards { board_count }
 import ./bus { Boards, Running }
 import ./journal { Journal }
 import ./recovery { step_in_doubt }
+import ./roll_call
 
 // Neither can come from a power cut or a failed trial. The main board leaves everything as it is.
 pub type Halt =
   | damaged_journal
-  | boards_disagree  // The journal says that every board is on its new image, and one isn't.
+  | boards_disagree  // The journal says that a board is on its new image, and it isn't.
 
 pub fn resume() {
   claim terminates
@@ -50,6 +51,7 @@ fn act(edit open: Journal) {
       and board == steps[turn].board
       and slot != old_slots[turn]
       and not is_retreating
+      and roll_call.confirmed_run_new_images(old open) returned true
   }
 
   // A board is marked as confirmed or restored only once it has been switched.
@@ -69,7 +71,7 @@ fn act(edit open: Journal) {
   // Only an old slot is erased, and only once every board has confirmed and runs its new image.
   claim before Boards.erase(board, slot, _) {
     turn == board_count
-      and all_run_new_images returned true
+      and roll_call.confirmed_run_new_images(old open) returned true
       and any at in 0..board_count { board == steps[at].board and slot == old_slots[at] }
   }
 
@@ -82,6 +84,7 @@ fn act(edit open: Journal) {
 
   match open.progress.next_action() {
     :try_new(at) => {
+      if not roll_call.confirmed_run_new_images(open) { fail Halt.boards_disagree }
       step = open.scheme.steps[at]
       if step.new is not none {
         journal.mark(edit open.progress, :trying)
@@ -101,7 +104,7 @@ fn act(edit open: Journal) {
       journal.mark(edit open.progress, :settled)
     }
     :erase_old(at) => {
-      if not all_run_new_images(open) { fail Halt.boards_disagree }
+      if not roll_call.confirmed_run_new_images(open) { fail Halt.boards_disagree }
 
       // Without its first sector the image can't boot. The next update erases the rest.
       step = open.scheme.steps[at]
@@ -110,26 +113,4 @@ fn act(edit open: Journal) {
     }
     :finished => {}
   }
-}
-
-// Asks the boards themselves, so that not even a stray mark can get an old image erased.
-fn all_run_new_images(open: Journal) -> Bool {
-  claim if result {
-    every at, step in open.scheme.steps {
-      if step.new is some(new) {
-        any Boards.running(asked) returned answer {
-          asked == step.board and answer == Running { slot: open.old_slots[at].other(), image: new }
-        }
-      }
-    }
-  }
-
-  for at, step in open.scheme.steps {
-    new = step.new else continue
-    if Boards.running(step.board) != (Running { slot: open.old_slots[at].other(), image: new }) {
-      return false
-    }
-  }
-
-  true
 }

@@ -70,3 +70,10 @@ test "stray marks don't get an old image erased" {
   expect samples.resume(edit misleading) fails :boards_disagree
   expect damaged.take_log().is_empty() and misleading.take_log().is_empty()
 }
+
+test "a stray mark doesn't get a board switched out of turn" {
+  var machine = staged()
+  samples.add_stray_marks(edit machine, [2, 5, 8][..each(1..=3)])
+  expect samples.resume(edit machine) fails :boards_disagree
+  expect machine.take_log().is_empty()
+}

@@ -1,0 +1,47 @@
+// Asks the boards whether they're where the journal says, so that not even a stray mark can get a
+// board switched out of turn, or an old image erased.
+import ./bus { Boards, Running }
+import ./journal { Journal }
+
+// Whether each board that the journal has confirmed is running its new image.
+pub fn confirmed_run_new_images(open: Journal) -> Bool {
+  claim if result {
+    every at, step in open.scheme.steps {
+      if at < open.progress.confirmed and step.new is some(new) {
+        any Boards.running(asked) returned answer {
+          asked == step.board and answer == Running { slot: open.old_slots[at].other(), image: new }
+        }
+      }
+    }
+  }
+
+  for at, step in open.scheme.steps[..open.progress.confirmed] {
+    new = step.new else continue
+    if Boards.running(step.board) != (Running { slot: open.old_slots[at].other(), image: new }) {
+      return false
+    }
+  }
+
+  true
+}
+
+// Whether each board that had a new image is running from its old slot.
+pub fn all_run_old_slots(open: Journal) -> Bool {
+  claim if result {
+    every at, step in open.scheme.steps {
+      if step.new is not none {
+        any Boards.running(asked) returned answer {
+          asked == step.board and answer?.slot == open.old_slots[at]
+        }
+      }
+    }
+  }
+
+  for at, step in open.scheme.steps {
+    if step.new is not none and Boards.running(step.board)?.slot != open.old_slots[at] {
+      return false
+    }
+  }
+
+  true
+}
