@@ -6,11 +6,13 @@ import cli
 import io
 import system
 import ./boards { board_count }
+import ./compatibility { Table }
 import ./image { Image }
 import ./manifest { Manifest }
 import ./planner { Change }
-import ./rehearsal
+import ./rehearsal { Scenario }
 import ./report
+import ./scheme { Scheme }
 
 const manifest_name = "update.txt"
 
@@ -75,10 +77,40 @@ fn print(text: Str) {
   io.write_stdout(text) catch e { fail Stop { exit_code: 3, message: "output was lost: {e}" } }
 }
 
+spec fn were_read(change: Change, table: Table) -> Bool {
+  last manifest.parse returned update
+    and identical(table, update.table)
+    and change == Change { running: update.running, target: update.target() }
+}
+
 fn run(options: Options) {
   // Nothing is saved unless there's a safe order, and its rehearsal went well.
   claim before io.save(_, _) { last planner.find_order returned some(_) }
   claim before io.save(_, _) { last rehearsal.tally returned total and total.unsafe == 0 }
+  claim before io.save(_, bytes) {
+    last rehearsal.rehearse(rehearsed, _, _, _, _) returned scenarios
+      and rehearsal.went_well(scenarios)
+      and bytes == rehearsed.encode()
+  }
+
+  // The search and the rehearsal both go by the versions and the table that were read.
+  claim before planner.find_order(change, table) { were_read(change, table) }
+  claim before rehearsal.rehearse(_, _, change, table, cuts) {
+    were_read(change, table) and cuts == options.cuts
+  }
+
+  // It exits with 1 only if there's no safe order, and with 0 only after a rehearsal that went
+  // well.
+  claim if fails Stop { exit_code: 1, .. } { planner.find_order returned none }
+  claim after planner.find_order(_, _) returned none {
+    print failed _ or fails Stop { exit_code: 1, .. }
+  }
+
+  claim never fails Stop { exit_code: 0, .. }
+  claim if succeeds {
+    last rehearsal.rehearse returned scenarios and rehearsal.went_well(scenarios)
+  }
+
   claim never uses files except [files.read, io.is_same_file, io.save]
 
   folder = options.folder.path()
@@ -99,18 +131,27 @@ fn run(options: Options) {
 
   scenarios = rehearsal.rehearse(scheme, images.contents, change, update.table, options.cuts)
   print(report.rehearsal_text(scenarios, scheme, options.each))
+  save_if_safe(scheme, scenarios, options.out?.path())
+}
+
+fn save_if_safe(scheme: Scheme, scenarios: [Scenario], out: Path?) {
+  claim (fails Stop { exit_code: 4, .. }) == not rehearsal.went_well(scenarios)
+
   if rehearsal.tally(scenarios).unsafe != 0 {
     fail Stop { exit_code: 4, message: "the rehearsal went wrong, so nothing was changed" }
   }
 
-  if options.out is some(out) {
-    io.save(out.path(), scheme.encode()) catch e {
+  if out is some(path) {
+    io.save(path, scheme.encode()) catch e {
       fail Stop { exit_code: 3, message: "the scheme wasn't saved: {e}" }
     }
   }
 }
 
 fn main() -> u8 {
+  claim every run(_) failed stop { result == stop.exit_code }
+  claim never uses files except [run]
+
   options = cli.read<Options>("fourboards") catch e { return cli.report(e) }
   run(options) catch stop {
     return io.report(stop.exit_code, "fourboards: {system.unquoted_line(stop.message)}")

@@ -2,7 +2,7 @@
 import server/scenarios {
   CommandResult, check_all_or_nothing, read_file, read_file_bytes, run_command, write_file,
 }
-import ./scheme
+import ./samples
 
 const washer: Str = embed "../examples/washer/update.txt"
 
@@ -148,5 +148,19 @@ test "a failure to save the scheme exits with 3" with scenarios {
   with_tool(() => {
     result = run_command("washer --cuts 1 --out gone/scheme")
     expect result.exit_code == 3 and result.stderr.contains("the scheme wasn't saved")
+  })
+}
+
+// No input makes correct firmware unsafe, so this stands in for a main whose rehearsal went wrong.
+fn main_after_unsafe_run() -> u8 {
+  rehearsed = [Scenario { fault: none, uncut: :unsafe(:unfinished), cuts: [] }]
+  save_if_safe(samples.scheme_from(1), rehearsed, "scheme") catch stop { return stop.exit_code }
+  0
+}
+
+test "an unsafe rehearsal exits with 4, and saves nothing" with scenarios {
+  scenarios.run(main_after_unsafe_run, autostart: false, () => {
+    expect run_command("").exit_code == 4
+    expect read_file("scheme") is none
   })
 }

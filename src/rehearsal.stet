@@ -31,7 +31,7 @@ pub type Ending = all_new | all_old | unsafe(Hazard)
 // What the boards boot at a power-up, what the main board does first, and where that leads.
 pub data Outcome { woke: Combination?, first_action: Action?, ending: Ending }
 
-pub data Tally { all_new: Int = 0, all_old: Int = 0, unsafe: Int = 0 }
+pub data Tally { all_new: Size = 0, all_old: Size = 0, unsafe: Size = 0 }
 
 // An event without its bytes.
 pub type Operation = erase(Area, sector: Int) | program(Area, at: Int) | trial(Board)
@@ -45,6 +45,17 @@ pub data Cut {
 }
 
 pub data Scenario { fault: Fault?, uncut: Ending, cuts: List<Cut> }
+
+// No run that begins with one of these cuts is unsafe, however it's cut again.
+spec fn are_safe(cuts: [Cut]) -> Bool {
+  every cut in cuts {
+    cut.outcome.ending is not :unsafe(_) and cut.further.unsafe == 0
+  }
+}
+
+pub spec fn went_well(scenarios: [Scenario]) -> Bool {
+  every scenario in scenarios { scenario.uncut is not :unsafe(_) and are_safe(scenario.cuts) }
+}
 
 pub fn Tally.add(edit self, ending: Ending) {
   match ending {
@@ -62,6 +73,8 @@ pub fn Tally.merge(edit self, other: Tally) {
 
 // Counts the runs that begin with these cuts.
 pub fn tally_cuts(cuts: [Cut]) -> Tally {
+  claim (result.unsafe == 0) == are_safe(cuts)
+
   var total = Tally {}
   for cut in cuts {
     total.add(cut.outcome.ending)
@@ -73,6 +86,8 @@ pub fn tally_cuts(cuts: [Cut]) -> Tally {
 
 // Counts every run in the scenarios, with or without cuts.
 pub fn tally(scenarios: [Scenario]) -> Tally {
+  claim (result.unsafe == 0) == went_well(scenarios)
+
   var total = Tally {}
   for scenario in scenarios {
     total.add(scenario.uncut)

@@ -140,3 +140,29 @@ test "after any run of cuts and fresh offers, the update can still be made" (
   samples.resume(edit rig.machine)
   expect samples.wake(edit rig.machine) == samples.versions(3)
 }
+
+test "an unsafe run is counted, whether it had no cut, one or more" {
+  bad = Ending.unsafe(:early_erase)
+  outcome = Outcome { woke: none, first_action: none, ending: :all_new }
+  cut = Cut { operation: :trial(:radio), tear: none, during: none, outcome, further: Tally {} }
+  cuts: List<Cut> = [
+    Cut { ..cut, outcome: Outcome { ..outcome, ending: bad } },
+    Cut { ..cut, further: Tally { all_new: 10, all_old: 20, unsafe: 30 } },
+  ]
+
+  scenarios = [
+    Scenario { fault: none, uncut: bad, cuts },
+    Scenario { fault: none, uncut: :all_old, cuts: [cut] },
+  ]
+  expect tally(scenarios) == Tally { all_new: 12, all_old: 21, unsafe: 32 }
+}
+
+test "an unsafe combination that only a second cut reaches is caught" {
+  scenarios = rehearse_sample(table_for([:radio, :motor, :display, :heater]), 2)
+  first = scenarios[0].cuts.first_where(cut => cut.during is not none) else panic("it was staged")
+  expect first.outcome.ending == :all_new
+
+  // The recovery from that cut is the whole update, and so is cut in all the same places.
+  expect first.further.unsafe > 0
+  expect first.further.unsafe == scenarios[0].cuts.count(cut => cut.outcome.ending is :unsafe(_))
+}
