@@ -8,6 +8,7 @@ import ./bootloader { Slot }
 import ./bus { Boards, PowerCut }
 import ./compatibility { Table }
 import ./flash { Tear }
+import ./hazards { Hazard, Observation }
 import ./journal { JournalFlash }
 import ./machine { Area, Event, Fault, Flaw, Machine }
 import ./planner { Change }
@@ -16,15 +17,6 @@ import ./scheme { Scheme }
 import ./staging
 import ./updater
 import ./wash { Drum }
-
-pub table Hazard | words: Str {
-  dead_board     | "a board doesn't boot"
-  incompatible   | "two boards can't talk"
-  wrong_wash     | "the Start button gives the wrong answer"
-  early_erase    | "an old image is erased too soon"
-  unfinished     | "the main board doesn't finish"
-  wrong_ending   | "the boards end on the wrong images"
-}
 
 pub type Ending = all_new | all_old | unsafe(Hazard)
 
@@ -114,6 +106,9 @@ pub fn rehearse(
 ) -> List<Scenario> {
   require cuts_in_a_row >= 1
 
+  // An update that nothing disturbs is safe only if it goes through.
+  claim every scenario in result { scenario.fault is not none or scenario.uncut is not :all_old }
+
   var rig = Rig.used(scheme, contents, change, table)
   start = rig.machine.checkpoint()
   rig.stage(scheme, contents)
@@ -126,8 +121,7 @@ pub fn rehearse(
   staged = rig.machine.checkpoint()
   for fault in faults(scheme) {
     rig.machine.fault = fault
-    var uncut = rig.finish()
-    if fault is none and uncut is :all_old { uncut = :unsafe(:wrong_ending) }
+    uncut = rig.run_uncut()
     log = rig.machine.take_log()
     rig.machine.go_back(staged)
     cuts.append(rig.cut_everywhere(log, cuts_in_a_row))
@@ -173,6 +167,16 @@ fn Rig.stage(edit self, scheme: Scheme, contents: [List<u8>; board_count]) {
   }
 }
 
+// With no cut and no fault, there's no reason to end on the old images.
+fn Rig.run_uncut(edit self) -> Ending {
+  claim if result is :all_old { (old self).machine.fault is not none }
+  claim result is :unsafe(_) or (last Rig.finish returned ending and ending == result)
+
+  may_retreat = @machine.fault is not none
+  ending = @finish()
+  if ending is :all_old and not may_retreat { :unsafe(:wrong_ending) } else { ending }
+}
+
 // Replays a log, and cuts the power before each event and partway through each write.
 fn Rig.cut_everywhere(edit self, log: [Event], cuts_in_a_row: Int) -> List<Cut> {
   var cuts = List<Cut>()
@@ -209,26 +213,39 @@ fn operation_of(event: Event) -> Operation {
 
 // Brings the power back and lets the main board recover, and then tries cutting that recovery too.
 fn Rig.power_up(edit self, cuts_left: Int) -> (Outcome, Tally) {
+  asleep = @machine.checkpoint()
+  outcome = @wake()
+  log = @machine.take_log()
+  if cuts_left == 0 { return (outcome, Tally {}) }
+
+  @machine.go_back(asleep)
+  (outcome, tally_cuts(@cut_everywhere(log, cuts_left)))
+}
+
+fn Rig.wake(edit self) -> Outcome {
+  // A run is safe only if the machine is, both when it wakes and when it has recovered.
+  claim before Rig.finish(_) { Rig.find_hazard called }
+  claim if result.ending is not :unsafe(_) {
+    Rig.find_hazard never returned some(_)
+      and last Rig.finish returned ending
+      and ending == result.ending
+  }
+
   @machine.power_cycle()
   woke = @versions()
   first_action = @pending_action()
   hazard = @find_hazard()
-  awake = @machine.checkpoint()
   var ending = @finish()
   if hazard is some(found) { ending = :unsafe(found) }
-
-  log = @machine.take_log()
-  var further = Tally {}
-  if cuts_left > 0 {
-    @machine.go_back(awake)
-    further = tally_cuts(@cut_everywhere(log, cuts_left))
-  }
-
-  (Outcome { woke, first_action, ending }, further)
+  Outcome { woke, first_action, ending }
 }
 
 // Runs the main board until it has nothing left to do, and returns whether it got there.
 fn Rig.recover(edit self) -> Bool {
+  claim if result {
+    last updater.resume returned _ and last Rig.pending_action returned none
+  }
+
   for _ in 0..=progress.max_tries {
     with Boards, JournalFlash = edit @machine { updater.resume() } catch e {
       if e is not PowerCut(_) { return false }
@@ -244,6 +261,18 @@ fn Rig.recover(edit self) -> Bool {
 
 // Judges where the boards end up, after one more power cut to show that it lasts.
 fn Rig.finish(edit self) -> Ending {
+  claim if result is not :unsafe(_) {
+    Rig.recover returned true and last Rig.find_hazard returned none
+  }
+
+  claim if result is :all_old {
+    last Rig.versions returned some(found) and found == @change.running
+  }
+
+  claim if result is :all_new {
+    last Rig.versions returned some(found) and found == @change.target and @machine.fault is none
+  }
+
   if not @recover() { return :unsafe(:unfinished) }
   @machine.power_cycle()
   if @find_hazard() is some(hazard) { return :unsafe(hazard) }
@@ -253,28 +282,27 @@ fn Rig.finish(edit self) -> Ending {
   :unsafe(:wrong_ending)
 }
 
-// Judges a machine that has just been powered up, and presses Start before anything is repaired.
+// Judges a machine that has just been powered up.
 fn Rig.find_hazard(edit self) -> Hazard? {
-  versions = @versions() else return :dead_board
-  can_work = @table.find_conflict(versions) is none
-  washes_before = @machine.wash_count
-  _ = with Boards, Drum = edit @machine { wash.press_start(@table) }
-  if (@machine.wash_count > washes_before) != can_work { return :wrong_wash }
-  if not can_work { return :incompatible }
+  claim last Rig.observe returned seen and (result is none) == seen.is_safe(@change, @table)
 
-  are_all_confirmed = versions == @change.target and Board.all.all(board => {
-    @machine.has_passed_trial(board) or versions[Int(board)] == @change.running[Int(board)]
-  })
-
-  if are_all_confirmed or @has_all_old_images() { none } else { :early_erase }
+  @observe().find_hazard(@change, @table)
 }
 
-fn Rig.has_all_old_images(edit self) -> Bool {
-  with Boards = edit @machine {
-    Board.all.all(board => {
-      Boards.inspect(board, old_slots[Int(board)])?.version == @change.running[Int(board)]
-    })
+// Presses Start, before anything is repaired.
+fn Rig.observe(edit self) -> Observation {
+  washes_before = @machine.wash_count
+  _ = with Boards, Drum = edit @machine { wash.press_start(@table) }
+
+  var has_passed_trial = [false; board_count], has_old_image = [false; board_count]
+  for at, board in Board.all {
+    has_passed_trial[at] = @machine.has_passed_trial(board)
+    held = with Boards = edit @machine { Boards.inspect(board, old_slots[at]) }
+    has_old_image[at] = held?.version == @change.running[at]
   }
+
+  has_washed = @machine.wash_count > washes_before
+  Observation { versions: @versions(), has_washed, has_passed_trial, has_old_image }
 }
 
 fn Rig.versions(edit self) -> Combination? {

@@ -1,20 +1,4 @@
-import ./compatibility { Side }
-import ./samples
-
-const change = Change { running: samples.versions(1), target: samples.versions(2) }
-
-// A table in which no board can be new while one that's before it in this order is old.
-fn table_for(order: [Board]) -> Table {
-  var table = Table.new()
-  for at, board in order {
-    for later in order[at + 1..] {
-      table.allow(Side { board, version: change.target[0] }, Side { board: later, version: none })
-      table.allow(Side { board, version: none }, Side { board: later, version: change.running[0] })
-    }
-  }
-
-  table
-}
+import ./samples { change, table_for }
 
 fn rehearse_sample(table: Table, cuts_in_a_row: Int) -> List<Scenario> {
   rehearse(samples.scheme_from(1), samples.contents(1), change, table, cuts_in_a_row)
@@ -165,4 +149,34 @@ test "an unsafe combination that only a second cut reaches is caught" {
   // The recovery from that cut is the whole update, and so is cut in all the same places.
   expect first.further.unsafe > 0
   expect first.further.unsafe == scenarios[0].cuts.count(cut => cut.outcome.ending is :unsafe(_))
+}
+
+test "a main board that halts is caught, though the machine still works" {
+  var rig = sample_rig()
+  rig.stage(samples.scheme_from(1), samples.contents(1))
+  samples.add_stray_marks(edit rig.machine, [each(2, 11)])
+  expect rig.find_hazard() is none
+  expect rig.wake().ending == :unsafe(:unfinished)
+}
+
+test "an update that doesn't go through, with no cut or fault to stop it, is caught" {
+  var rig = sample_rig()
+  rig.stage(samples.scheme_from(1), samples.contents(1))
+  samples.add_stray_marks(edit rig.machine, [12])
+  expect rig.run_uncut() == :unsafe(:wrong_ending)
+  expect rig.versions() == change.running
+}
+
+test "ending on an image that fails its trials is caught" {
+  var rig = sample_rig()
+  rig.stage(samples.scheme_from(1), samples.contents(1))
+  expect rig.finish() == :all_new
+  rig.machine.fault = Fault { board: :motor, flaw: :fails_self_test }
+  expect rig.finish() == :unsafe(:wrong_ending)
+}
+
+test "a scheme that leaves out a board's new image is caught" {
+  scheme = samples.scheme_from(1, stays: [:heater])
+  scenarios = rehearse(scheme, samples.contents(1), change, table_for(samples.order), 1)
+  expect scenarios[0].uncut == :unsafe(:early_erase)
 }

@@ -1,10 +1,11 @@
 // An update for the tests, from version N.0 to the next on each board.
 import ./boards { Board, Combination, Version }
 import ./bus { Boards }
+import ./compatibility { Side, Table }
 import ./image { Image }
 import ./journal { JournalFlash }
 import ./machine { Machine }
-import ./planner { Order }
+import ./planner { Change, Order }
 import ./scheme { Scheme }
 import ./staging
 import ./updater
@@ -14,6 +15,21 @@ pub const order: Order = [:radio, :display, :motor, :heater]
 const image_size = 300
 
 pub fn versions(major: u16) -> Combination { [Version { major, minor: 0 }; 4] }
+
+pub const change = Change { running: versions(1), target: versions(2) }
+
+// A table in which no board can be new while one that's before it in this order is old.
+pub fn table_for(turns: [Board]) -> Table {
+  var table = Table.new()
+  for at, board in turns {
+    for later in turns[at + 1..] {
+      table.allow(Side { board, version: change.target[0] }, Side { board: later, version: none })
+      table.allow(Side { board, version: none }, Side { board: later, version: change.running[0] })
+    }
+  }
+
+  table
+}
 
 pub fn contents(from: u16) -> [List<u8>; 4] {
   var images: [List<u8>; 4] = [[], [], [], []]
