@@ -4,7 +4,7 @@
 //   board radio 3.1                    # stays as it is
 //   talk motor 2.0 radio 3.1           # * stands for any version
 import ./boards { Board, Combination, Version, board_count }
-import ./compatibility { Side, Table }
+import ./compatibility { Pair, Side, Table }
 
 pub data NewImage { version: Version, file: Text }
 
@@ -20,12 +20,41 @@ type Draft {
   table: Table = Table.new(),
 }
 
+// Whether two words of a talk line stand for this version of this board.
+spec fn stand_for(name: [u8], number: Str, board: Board, version: Version) -> Bool {
+  name == board.name and (number == "*" or Version.parse(number) == version)
+}
+
+spec fn says_can_talk(words: [Str], pair: Pair) -> Bool {
+  words is ["talk", a, a_number, b, b_number]
+    and stand_for(a, a_number, pair.a, pair.a_version)
+    and stand_for(b, b_number, pair.b, pair.b_version)
+}
+
+spec fn names(words: [Str], pair: Pair) -> Bool {
+  says_can_talk(words, pair) or says_can_talk(words, pair.reversed())
+}
+
+fn lines_of(text: Str) -> List<Str> { text.trim_prefix("\u{feff}").lines() }
+
+fn words_of(line: Str) -> List<Str> { line.cut('#').0.words().list() }
+
 pub fn parse(text: Str) -> Manifest fails Invalid {
-  var draft = Draft {}
-  for index, line in text.trim_prefix("\u{feff}").lines() {
-    draft.add(line.cut('#').0.words().list()) catch e {
-      fail Invalid { message: "line {index + 1}: {e.message}" }
+  // The table allows just the pairs that a talk line names.
+  claim if succeeds {
+    every pair: Pair {
+      result.table.allows(pair) == any line in lines_of(text) { names(words_of(line), pair) }
     }
+  }
+
+  var draft = Draft {}
+  lines = lines_of(text)
+  for index, line in lines {
+    invariant every pair: Pair {
+      draft.table.allows(pair) == any earlier in lines[..index] { names(words_of(earlier), pair) }
+    }
+
+    draft.add(words_of(line)) catch e { fail Invalid { message: "line {index + 1}: {e.message}" } }
   }
 
   var running = [Version { major: 0, minor: 0 }; board_count]
@@ -38,6 +67,12 @@ pub fn parse(text: Str) -> Manifest fails Invalid {
 }
 
 fn Draft.add(edit self, words: [Str]) {
+  claim if succeeds {
+    every pair: Pair {
+      @table.allows(pair) == ((old @table).allows(pair) or names(words, pair))
+    }
+  }
+
   match words {
     [] => {}
     ["board", name, running] => @add_board(parse_board(name), parse_version(running), none)
@@ -86,6 +121,8 @@ fn parse_side(name: Str, version: Str) -> Side {
 
 // The versions that the boards will run once the update is complete.
 pub fn Manifest.target(self) -> Combination {
+  claim every at, image in @new { result[at] == (image?.version else @running[at]) }
+
   var versions = @running
   for at, image in @new {
     if image is some(new) { versions[at] = new.version }

@@ -27,6 +27,12 @@ test "a talk line works both ways, and allows only what it names" {
   expect not table.can_talk(:motor, version("1.4"), :display, version("3.1"))
 }
 
+test "a talk line in a comment allows nothing" {
+  table =
+    parse("{boards_text}{each("#", "# ", "talk heater * radio * #")}talk motor * radio *").table
+  expect not table.can_talk(:motor, version("1.4"), :radio, version("3.1"))
+}
+
 fn complaint(text: Str) -> Text {
   _ = parse(text) catch e { return e.message }
   "accepted"
