@@ -62,14 +62,44 @@ fn latest(selector: [u8]) -> Record {
   }
 }
 
-pub fn selected(selector: [u8]) -> Slot { Slot.all[latest(selector).number % 2] }
+pub fn selected(selector: [u8]) -> Slot {
+  require selector.size == selector_size
+  claim never panics
+
+  Slot.all[latest(selector).number % 2]
+}
 
 // Returns the writes that make the selector choose a slot. The flash would wear out long before the
 // count of switches overflowed.
 pub fn writes_to_select(selector: [u8], slot: Slot) -> List<Write> {
+  claim result.size == if selected(selector) == slot { 0 } else { 2 }
+
   if selected(selector) == slot { return [] }
   record = latest(selector)
   sector = 1 - record.sector
   number = (record.number / 2 + 1) * 2 + u32(Int(slot))
   [:erase(sector), :program(sector * sector_size, flash.seal(number))]
+}
+
+// A switch that's carried through takes effect, whatever earlier cuts have left in the selector.
+pub proof fn a_whole_switch_selects_its_slot(
+  selector: [u8],
+  slot: Slot,
+  erase: Write,
+  erased: [u8],
+  program: Write,
+  written: [u8],
+) {
+  require selector.size == selector_size
+  require writes_to_select(selector, slot) == [erase, program]
+  require erase.leaves(selector, erased), program.leaves(erased, written)
+
+  claim selected(written) == slot
+
+  kept = latest(selector).sector * sector_size
+  prove flash.unseal(written, kept) == flash.unseal(selector, kept)
+  if program is :program(at, sealed) {
+    prove every i in 0..flash.seal_size { written[at + i] == sealed[i] }
+    prove flash.unseal(written, at) == flash.unseal(sealed, 0)
+  }
 }

@@ -22,8 +22,43 @@ pub fn Write.span(self) -> (Int, Int) {
   }
 }
 
+// What a whole write leaves in the cell at `at`, if that held `cell`.
+pub spec fn Write.goal(self, at: Int, cell: u8) -> u8 {
+  match self {
+    :erase(sector) => if sector * sector_size <= at < (sector + 1) * sector_size {
+      blank
+    } else {
+      cell
+    }
+    :program(start, bytes) => if start <= at < start + bytes.size {
+      cell & bytes[at - start]
+    } else {
+      cell
+    }
+  }
+}
+
+// Each bit is as it was, or as it was to be.
+pub spec fn is_partway(cell: u8, was: u8, goal: u8) -> Bool { (cell ^ was) & (cell ^ goal) == 0 }
+
+pub spec fn Write.leaves(self, was: [u8], cells: [u8]) -> Bool {
+  cells.size == was.size and every at in 0..was.size { cells[at] == @goal(at, was[at]) }
+}
+
+// What the proofs assume of a power cut: any of the write's bits have changed, from none to all.
+pub spec fn Write.may_leave(self, was: [u8], cells: [u8]) -> Bool {
+  cells.size == was.size
+    and every at in 0..was.size { is_partway(cells[at], was[at], @goal(at, was[at])) }
+}
+
 // Panics if a write breaks the chip's rules, since only a bug in the firmware could ask for that.
 pub fn Write.apply(self, edit cells: [u8]) {
+  claim @leaves(old cells, cells)
+  claim if self is :program(at, bytes) {
+    at / page_size == (at + bytes.size - 1) / page_size
+      and every cell in (old cells)[at..at + bytes.size] { cell == blank }
+  }
+
   (start, end) = @span()
   match self {
     :erase(_) => cells[start..end].fill(blank)
@@ -37,9 +72,14 @@ pub fn Write.apply(self, edit cells: [u8]) {
 
 // Applies part of a write. `seed` picks the scattered bits.
 pub fn Write.apply_torn(self, edit cells: [u8], tear: Tear, seed: u64) {
+  claim @may_leave(old cells, cells)
+
   (start, end) = @span()
   var noise = (seed +% 1) *% 0x9e37_79b9_7f4a_7c15
   for at, edit cell in cells[start..end] {
+    invariant every i in start + at..cells.size { cells[i] == (old cells)[i] }
+    invariant @may_leave(old cells, cells)
+
     // The bits of this byte that are in the first half of the write's bits.
     early: u8 = match 2 * at + 1 - (end - start) {
       0 => 0x0f
@@ -54,16 +94,29 @@ pub fn Write.apply_torn(self, edit cells: [u8], tear: Tear, seed: u64) {
       :scattered => u8(noise >> 56)
     }
 
-    match self {
-      :erase(_) => cell |= reached
-      :program(_, bytes) => cell &= bytes[at] | ~reached
+    goal = match self {
+      :erase(_) => blank
+      :program(_, bytes) => cell & bytes[at]
     }
+
+    cell = partway(cell, goal, reached)
   }
+}
+
+// Returns a cell in which just the `reached` bits have got to their goal.
+pub fn partway(was: u8, goal: u8, reached: u8) -> u8 {
+  claim is_partway(result, was, goal)
+
+  (goal & reached) | (was & ~reached)
 }
 
 // Stores a number beside its complement. A write or an erase that's cut short can only leave too
 // many bits set, and so never makes the two halves agree on another number.
-pub fn seal(value: u32) -> List<u8> { concat([value.le_bytes(), (~value).le_bytes()]) }
+pub fn seal(value: u32) -> List<u8> {
+  claim result.size == seal_size and unseal(result, 0) == value
+
+  concat([value.le_bytes(), (~value).le_bytes()])
+}
 
 pub const seal_size = 8
 
@@ -78,4 +131,13 @@ fn agreed_value(value: u32, complement: u32) -> u32? {
 pub proof fn a_torn_seal_is_never_misread(value: u32, stray: u32, more_stray: u32) {
   claim agreed_value(value, ~value) == value
   claim if agreed_value(value | stray, ~value | more_stray) is some(found) { found == value }
+}
+
+// The same, of the bytes in flash: a seal that has gained some bits is unreadable or unchanged.
+pub proof fn stray_bits_forge_no_seal(sealed: [u8], from: Size, cells: [u8], at: Size) {
+  require from + seal_size <= sealed.size, at + seal_size <= cells.size
+  require unseal(sealed, from) is not none
+  require every i in 0..seal_size { cells[at + i] & sealed[from + i] == sealed[from + i] }
+
+  claim unseal(cells, at) is none or unseal(cells, at) == unseal(sealed, from)
 }
