@@ -27,6 +27,7 @@ pub fn Image.matches(self, contents: [u8]) -> Bool {
 
 pub fn store_version(edit out: [u8], version: Version) {
   require out.size == version_size
+  claim load_version(out) == version
 
   out.store_le16(0, version.major)
   out.store_le16(2, version.minor)
@@ -41,6 +42,7 @@ pub fn load_version(bytes: [u8]) -> Version {
 
 pub fn store(edit out: [u8], image: Image) {
   require out.size == encoded_size
+  claim load(out) == image
 
   store_version(edit out[..version_size], image.version)
   out.store_le32(6, u32(image.size))

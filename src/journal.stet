@@ -55,6 +55,14 @@ pub fn decode(head: Head, marks: Marks) -> Found {
   if is_idle or head.all(byte => byte == blank) { :nothing } else { :damaged }
 }
 
+fn pack_slots(old_slots: [Slot; board_count]) -> u32 {
+  claim unpack_slots(result) == old_slots
+
+  var slot_bits = u32(0)
+  for step, slot in old_slots { slot_bits |= u32(Int(slot)) << step }
+  slot_bits
+}
+
 fn unpack_slots(slot_bits: u32) -> [Slot; board_count] {
   var old_slots = [Slot.a; board_count]
   for step, edit slot in old_slots { slot = Slot.all[(slot_bits >> step) & 1] }
@@ -63,13 +71,10 @@ fn unpack_slots(slot_bits: u32) -> [Slot; board_count] {
 
 // Replaces a finished journal. The new one takes effect with the last write.
 pub fn start(planned: Scheme, old_slots: [Slot; board_count]) {
-  var slot_bits = u32(0)
-  for step, slot in old_slots { slot_bits |= u32(Int(slot)) << step }
-
   JournalFlash.write(:erase(0))
   JournalFlash.write(:erase(1))
   JournalFlash.write(:program(0, copy planned.encode()[..]))
-  JournalFlash.write(:program(slots_at, flash.seal(slot_bits)))
+  JournalFlash.write(:program(slots_at, flash.seal(pack_slots(old_slots))))
 }
 
 pub fn mark(edit now: Progress, new: Mark) {

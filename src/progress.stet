@@ -97,8 +97,22 @@ pub fn Progress.place_of(self, mark: Mark) -> Size {
   }
 }
 
+// Whether these are the marks of an update that has got this far. A step that has been confirmed
+// may have had any number of tries.
+pub spec fn Progress.is_shown_by(self, marks: [u8; mark_count]) -> Bool {
+  every place in 0..mark_count {
+    (marks[place] != blank) == @accounts_for(place)
+      or (place < @confirmed * marks_per_step and place % marks_per_step != max_tries)
+  }
+}
+
 // Returns none for marks that no update could have left.
 pub fn read(marks: [u8; mark_count]) -> Progress? {
+  claim if result is some(found) { found.is_shown_by(marks) }
+  claim every written: Progress {
+    if written.is_shown_by(marks) { result == written }
+  }
+
   claim never allocates
   claim never panics
 
@@ -130,5 +144,25 @@ fn Progress.accounts_for(self, place: Int) -> Bool {
     @is_retreating
   } else {
     place < settled_at + @settled
+  }
+}
+
+// A mark goes to a blank byte, and reads back as soon as any of its bits is cleared.
+pub proof fn a_mark_reads_back(
+  marks: [u8; mark_count],
+  now: Progress,
+  mark: Mark,
+  written: [u8; mark_count],
+) {
+  require now.is_shown_by(marks), now.allows(mark)
+  require every place in 0..mark_count {
+    place == now.place_of(mark) or written[place] == marks[place]
+  }
+
+  claim marks[now.place_of(mark)] == blank
+  claim if written[now.place_of(mark)] == blank {
+    now.is_shown_by(written)
+  } else {
+    now.after(mark).is_shown_by(written)
   }
 }

@@ -26,16 +26,26 @@ pub fn gives_each_board_a_step(steps: [Step; board_count]) -> Bool {
 }
 
 pub fn Scheme.encode(self) -> [u8; encoded_size] {
+  claim decode(result) == self
+
   var out = [u8(0); encoded_size]
   out[..4].copy_from(magic)
   for index, step in @steps {
     at = 4 + index * step_size
-    out[at] = u8(Int(step.board))
-    image.store_version(edit out[at + 1..at + 7], step.old_version)
-    if step.new is some(new) { image.store(edit out[at + 7..at + step_size], new) }
+    out[at..at + step_size].copy_from(step.encode())
   }
 
   out.store_le32(checksum_at, crc.crc32(0, out[..checksum_at]))
+  out
+}
+
+fn Step.encode(self) -> [u8; step_size] {
+  claim Step.decode(result) == self
+
+  var out = [u8(0); step_size]
+  out[0] = u8(Int(@board))
+  image.store_version(edit out[1..7], @old_version)
+  if @new is some(new) { image.store(edit out[7..], new) }
   out
 }
 
@@ -60,9 +70,15 @@ fn decode_step(bytes: [u8], index: Int) -> Step? {
   require bytes.size == encoded_size, 0 <= index < board_count
 
   at = 4 + index * step_size
+  Step.decode(bytes[at..at + step_size])
+}
+
+fn Step.decode(bytes: [u8]) -> Step? {
+  require bytes.size == step_size
+
   Step {
-    board: try Board.all.get(bytes[at]),
-    old_version: image.load_version(bytes[at + 1..at + 7]),
-    new: image.load(bytes[at + 7..at + step_size]),
+    board: try Board.all.get(bytes[0]),
+    old_version: image.load_version(bytes[1..7]),
+    new: image.load(bytes[7..]),
   }
 }
