@@ -121,6 +121,10 @@ pub fn seal(value: u32) -> List<u8> {
 pub const seal_size = 8
 
 pub fn unseal(cells: [u8], at: Size) -> u32? {
+  require at + seal_size <= cells.size
+  claim if is_void(cells, at) { result is none }
+  claim never panics
+
   agreed_value(cells.load_le32(at), cells.load_le32(at + 4))
 }
 
@@ -133,11 +137,25 @@ pub proof fn a_torn_seal_is_never_misread(value: u32, stray: u32, more_stray: u3
   claim if agreed_value(value | stray, ~value | more_stray) is some(found) { found == value }
 }
 
-// The same, of the bytes in flash: a seal that has gained some bits is unreadable or unchanged.
-pub proof fn stray_bits_forge_no_seal(sealed: [u8], from: Size, cells: [u8], at: Size) {
-  require from + seal_size <= sealed.size, at + seal_size <= cells.size
-  require unseal(sealed, from) is not none
-  require every i in 0..seal_size { cells[at + i] & sealed[from + i] == sealed[from + i] }
+pub spec fn is_blank(cells: [u8]) -> Bool {
+  every cell in cells { cell == blank }
+}
 
-  claim unseal(cells, at) is none or unseal(cells, at) == unseal(sealed, from)
+// Some bit is set in both halves. This isn't a seal, and no torn erase can make it one.
+pub spec fn is_void(cells: [u8], at: Int) -> Bool {
+  0 <= at <= cells.size - seal_size and any i in 0..4 { cells[at + i] & cells[at + i + 4] != 0 }
+}
+
+pub proof fn blank_flash_is_void(cells: [u8], at: Size) {
+  require at + seal_size <= cells.size, cells[at] == blank, cells[at + 4] == blank
+
+  claim is_void(cells, at)
+}
+
+// A seal that has gained any bits is void.
+pub proof fn stray_bits_void_a_seal(sealed: [u8], cells: [u8], at: Size) {
+  require sealed.size == seal_size, at + seal_size <= cells.size, unseal(sealed, 0) is not none
+  require every i in 0..seal_size { cells[at + i] & sealed[i] == sealed[i] }
+
+  claim is_void(cells, at) or unseal(cells, at) == unseal(sealed, 0)
 }

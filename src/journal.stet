@@ -69,6 +69,23 @@ fn unpack_slots(slot_bits: u32) -> [Slot; board_count] {
   old_slots
 }
 
+// Blank flash, a finished journal, or what any number of cuts in `start` can make of those.
+pub spec fn is_closed(head: Head, marks: Marks) -> Bool {
+  (progress.read(marks) is some(found) and found.next_action() is :finished)
+    or (flash.is_void(head, slots_at) and (flash.is_blank(head) or flash.is_blank(marks)))
+}
+
+// So a cut in `start` never revives the update before, or looks like damage.
+pub proof fn a_closed_journal_has_nothing_to_do(head: Head, marks: Marks) {
+  require is_closed(head, marks)
+
+  claim match decode(head, marks) {
+    :nothing => true
+    :damaged => false
+    :journal(found) => found.progress.next_action() is :finished
+  }
+}
+
 // Replaces a finished journal. The new one takes effect with the last write.
 pub fn start(planned: Scheme, old_slots: [Slot; board_count]) {
   JournalFlash.write(:erase(0))

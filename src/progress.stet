@@ -113,6 +113,7 @@ pub fn read(marks: [u8; mark_count]) -> Progress? {
     if written.is_shown_by(marks) { result == written }
   }
 
+  claim if flash.is_blank(marks) { result == Progress {} }
   claim never allocates
   claim never panics
 

@@ -28,7 +28,7 @@ pub fn resume() {
 }
 
 // Takes the next action, and marks it in the journal. It's safe to repeat one that was cut short.
-fn act(edit open: Journal) {
+pub fn act(edit open: Journal) {
   spec turn = step_in_doubt((old open).progress)
   spec steps = (old open).scheme.steps
   spec old_slots = (old open).old_slots
