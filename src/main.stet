@@ -50,6 +50,10 @@ fn image_path(folder: Path, file: Str) -> Path {
 }
 
 fn read_images(folder: Path, update: Manifest) -> Images {
+  claim if succeeds {
+    every at, new in update.new { result.described[at]?.version == new?.version }
+  }
+
   var images = Images {}
   for at, listed in update.new {
     new = listed else continue
@@ -91,6 +95,13 @@ fn run(options: Options) {
     last rehearsal.rehearse(rehearsed, _, _, _, _) returned scenarios
       and rehearsal.went_well(scenarios)
       and bytes == rehearsed.encode()
+  }
+
+  // Whatever the rehearsal says, the scheme switches the boards in a safe order.
+  claim before rehearsal.rehearse(planned, _, change, table, _) {
+    last planner.find_order returned some(order)
+      and planner.is_safe(order, change, table)
+      and planner.carries_out(planned, order, change)
   }
 
   // The search and the rehearsal both go by the versions and the table that were read.

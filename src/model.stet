@@ -1,6 +1,6 @@
 // The hardware that power_cuts.stet runs the main board's code on. Its proofs assume all of this
 // file, and hold for every value of these types.
-import ./boards { Board, board_count }
+import ./boards { Board, Combination, Version, board_count }
 import ./bootloader { Slot, selected, selector_size }
 import ./bus { Boards, PowerCut, Running }
 import ./flash { Write, blank, is_blank, is_void, sector_size }
@@ -89,6 +89,35 @@ pub data ModelBoard {
 }
 
 pub data Model { power: Power, journal: Cells, boards: [ModelBoard; board_count] }
+
+pub spec fn ModelBoard.always_fails(self) -> Bool { @is_flawed and not @has_passed_trial }
+
+pub fn ModelBoard.would_boot(self) -> Version? { @images[Int(boot_slot(@selector))]?.version }
+
+// Returns none if a board wouldn't boot.
+pub fn Model.would_boot(self) -> Combination? {
+  claim if result is some(versions) {
+    every at, board in @boards { board.would_boot() == versions[at] }
+  }
+
+  [motor, display, heater, radio] = @boards
+  [
+    try motor.would_boot(),
+    try display.would_boot(),
+    try heater.would_boot(),
+    try radio.would_boot(),
+  ]
+}
+
+pub fn Model.power_up(edit self, supply: Power) {
+  claim @power.is_on and @journal == old @journal
+  claim every at, board in old @boards {
+    @boards[at] == ModelBoard { ..board, booted: slot_in(board.selector) }
+  }
+
+  @power = Power { ..supply, is_on: true }
+  for edit board in @boards { board.booted = boot_slot(board.selector) }
+}
 
 pub Model is Boards {
   fn running(self, board: Board) -> Running? {

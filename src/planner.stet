@@ -106,6 +106,15 @@ fn waits_for(board: Board, other: Board, change: Change, table: Table) -> Bool {
     and not table.can_talk(board, change.target[Int(board)], other, change.running[Int(other)])
 }
 
+// The scheme takes each board, in this order, from the version that it runs to its target.
+pub spec fn carries_out(planned: Scheme, order: Order, change: Change) -> Bool {
+  every at, step in planned.steps {
+    step.board == order[at]
+      and step.old_version == change.running[Int(step.board)]
+      and (step.new?.version else step.old_version) == change.target[Int(step.board)]
+  }
+}
+
 // `images` is in the order of `Board.all`.
 pub fn make_scheme(order: Order, running: Combination, images: [Image?; board_count]) -> Scheme {
   require Board.all.all(board => order.has(board))

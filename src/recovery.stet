@@ -24,7 +24,7 @@ spec fn is_old(versions: Combination, order: Order, change: Change, at: Int) -> 
 }
 
 // `versions` is what the boards would boot if the power failed now.
-spec fn is_in_step(versions: Combination, now: Progress, order: Order, change: Change) -> Bool {
+pub spec fn is_in_step(versions: Combination, now: Progress, order: Order, change: Change) -> Bool {
   every at in 0..board_count {
     (at <= step_in_doubt(now) and is_new(versions, order, change, at))
       or (at >= step_in_doubt(now) and is_old(versions, order, change, at))

@@ -2,7 +2,7 @@
 // back. It runs after staging and at every power-up, and knows only what's in the journal.
 import ./boards { board_count }
 import ./bus { Boards, Running }
-import ./journal { Journal }
+import ./journal { Journal, JournalFlash }
 import ./recovery { step_in_doubt }
 import ./roll_call
 
@@ -12,6 +12,26 @@ pub type Halt =
   | boards_disagree  // The journal says that a board is on its new image, and it isn't.
 
 pub fn resume() {
+  // It takes one action after another, from the journal as it's found, until that has finished.
+  // power_cuts.stet relies on this.
+  claim before act(open) {
+    if act called {
+      last act(left) returned _ and left == open
+    } else {
+      last journal.load returned :journal(found) and found == open
+    }
+  }
+
+  claim journal.load called
+  claim after journal.load() returned :journal(found) {
+    fails
+      or found.progress.next_action() is :finished
+      or (last act(left) returned _ and left.progress.next_action() is :finished)
+  }
+
+  claim fails == (journal.load returned :damaged or act failed _)
+  claim never uses Boards except [act]
+  claim never uses JournalFlash except [journal.load, act]
   claim terminates
 
   var open = match journal.load() {
