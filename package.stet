@@ -5,3 +5,11 @@ limits src/main.stet
   may read $1
   may edit $--out
   only src/wash may use src/wash.Drum.start
+  only src/staging, src/updater may use src/bus.Boards.erase
+  only src/staging, src/machine may use src/bus.Boards.program
+  only src/updater, src/machine may use src/bus.Boards.select
+  only src/updater may use src/bus.Boards.trial_boot
+  only src/journal may use src/journal.JournalFlash.write
+  only src/staging may use src/journal.start
+  only src/updater may use src/journal.mark
+  only src/updater may use src/updater.act

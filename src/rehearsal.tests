@@ -1,3 +1,4 @@
+import ./image { Image }
 import ./samples { change, table_for }
 
 fn rehearse_sample(table: Table, cuts_in_a_row: Int) -> List<Scenario> {
@@ -179,4 +180,12 @@ test "a scheme that leaves out a board's new image is caught" {
   scheme = samples.scheme_from(1, stays: [:heater])
   scenarios = rehearse(scheme, samples.contents(1), change, table_for(samples.order), 1)
   expect scenarios[0].uncut == :unsafe(:early_erase)
+}
+
+test "an image that ends at the edge of a page or a sector is staged over used flash" {
+  var contents = samples.contents(1), steps = samples.scheme_from(1).steps
+  contents[Int(Board.radio)] = List.filled(each(1, 256, 257, 3840, 3841, 4096), u8(0))
+  steps[0].new = Image.describe(change.target[0], contents[Int(Board.radio)])
+  scenarios = rehearse(Scheme { steps }, contents, change, table_for(samples.order), 1)
+  expect scenarios[0].uncut == :all_new and tally(scenarios).unsafe == 0
 }

@@ -51,6 +51,24 @@ pub fn begin(scheme: Scheme, contents: [List<u8>; board_count]) fails Refusal {
   claim before Boards.program(_, _, _, _) { found_no_open_update() }
   claim before JournalFlash.write(_) { found_no_open_update() }
 
+  // The journal is opened only with the slots that the boards are running the old versions from,
+  // and once each new image has read back from the other. power_cuts.stet starts from that.
+  claim before journal.start(planned, slots) {
+    planned == scheme and every at, step in scheme.steps {
+      (any Boards.running(asked) returned answer {
+        asked == step.board
+          and answer?.slot == slots[at]
+          and answer?.image.version == step.old_version
+      })
+        and (step.new is none
+          or any Boards.inspect(asked, slot) returned held {
+            asked == step.board and slot == slots[at].other() and held == step.new
+          })
+    }
+  }
+
+  claim succeeds == journal.start called
+
   refuse_if_update_is_open()
 
   var old_slots = [Slot.a; board_count]

@@ -83,3 +83,12 @@ test "no set of marks lets the next update erase an old image" {
     machine.go_back(start)
   }
 }
+
+test "an update is refused if any board didn't boot" {
+  var machine = samples.new_machine()
+  board = each(Board.all)
+  with Boards = edit machine { Boards.erase(board, (try Boards.running(board)).slot, 0) }
+  _ = machine.take_log()
+  expect samples.begin(edit machine, samples.scheme_from(1), 1) fails :wrong_version(board)
+  expect machine.take_log().is_empty()
+}
