@@ -3,11 +3,10 @@
 import ./boards { Board, Combination, Version, board_count }
 import ./bootloader { Slot, selected, selector_size }
 import ./bus { Boards, PowerCut, Running }
-import ./flash { Write, blank, is_blank, is_void, sector_size }
+import ./flash { Write, sector_size }
 import ./image { Image }
-import ./journal { Found, Head, JournalFlash, Marks, slots_at }
-import ./progress { Mark, Progress, mark_count }
-import ./torn_journal { Attempt, Cells, found_in }
+import ./journal { JournalFlash }
+import ./torn_journal { Attempt, Cells }
 
 // The power lasts for some number of writes, and fails during the next. The code runs on after
 // that, but changes nothing, so the model is left as it was at the cut.

@@ -1,8 +1,10 @@
 // Runs the main board's own code on model.stet, to prove what a power cut can leave behind. The
 // command doesn't call these functions.
-import ./boards { Combination, board_count }
-import ./bootloader { Slot, selected }
-import ./flash { blank }
+//
+// `begin_update` establishes `has_update`, and `live_through` keeps it through any cuts. The two
+// lemmas at the end say what it means for the machine's owner.
+import ./boards { board_count }
+import ./bootloader { Slot }
 import ./bus { Boards }
 import ./compatibility { Table }
 import ./journal { Journal, JournalFlash }
@@ -96,6 +98,9 @@ fn act(edit model: Model, edit open: Journal) {
   claim has_update(model, (old open).scheme)
   claim if model.power.is_on { succeeds and is_awake(model) and is_in_step(model, open) }
   claim only_sound_boards_passed(old model, model)
+  claim if succeeds and (old open).progress.next_action() is not :finished {
+    open.progress.marks_left() < (old open).progress.marks_left()
+  }
 
   proof { cases open.progress.next_action() }
   with Boards, JournalFlash = edit model { updater.act(edit open) }
@@ -117,6 +122,7 @@ fn resume(edit model: Model, _planned: Scheme) {
   while model.power.is_on and open.progress.next_action() is not :finished {
     invariant has_update(model, _planned) and only_sound_boards_passed(old model, model)
     invariant if model.power.is_on { is_awake(model) and is_in_step(model, open) }
+    decreases open.progress.marks_left()
 
     act(edit model, edit open)
   }
@@ -127,7 +133,8 @@ fn resume(edit model: Model, _planned: Scheme) {
 pub fn live_through(edit model: Model, planned: Scheme, supplies: [Power]) {
   proved require has_update(model, planned)
   claim has_update(model, planned) and only_sound_boards_passed(old model, model)
-  claim if supplies.size > 0 and model.power.is_on { has_finished(model) }
+  claim if supplies.size > 0 and model.power.is_on { has_finished(model) and is_idle(model) }
+  claim terminates
 
   for at, supply in supplies {
     invariant has_update(model, planned) and only_sound_boards_passed(old model, model)

@@ -5,6 +5,7 @@
 // switches only that board, and when it writes each mark. These lemmas show that doing so keeps the
 // boards in step with the journal, and that boards which are in step can all talk. A power cut
 // changes neither the marks nor the selected slots, so it doesn't need a case of its own.
+// power_cuts.stet carries this down to the updater's own code, and to torn bytes.
 import ./boards { Combination, board_count }
 import ./compatibility { Table }
 import ./planner { Change, Order }
