@@ -95,6 +95,10 @@ const old_slots: [Slot; board_count] = [:a, :b, :a, :b]
 // `change` and `table` are what the result is judged by. They don't come from the scheme.
 type Rig { machine: Machine, change: Change, table: Table }
 
+spec fn every_waking_was_safe() -> Bool {
+  every Rig.wake(_) returned outcome { outcome.ending is not :unsafe(_) }
+}
+
 // Returns a scenario in which every trial passes, and then one for each flaw in each new image.
 // `contents` has the new images, in the order of `Board.all`.
 pub fn rehearse(
@@ -105,6 +109,15 @@ pub fn rehearse(
   cuts_in_a_row: Int,
 ) -> List<Scenario> {
   require cuts_in_a_row >= 1
+
+  // No unsafe run is lost on its way here, however many cuts deep it was.
+  claim if went_well(result) {
+    every_waking_was_safe() and Rig.run_uncut never returned :unsafe(_)
+  }
+
+  claim every scenario in result {
+    any Rig.run_uncut(_) returned ending { ending == scenario.uncut }
+  }
 
   // An update that nothing disturbs is safe only if it goes through.
   claim every scenario in result { scenario.fault is not none or scenario.uncut is not :all_old }
@@ -119,7 +132,10 @@ pub fn rehearse(
 
   // A cut in staging never leads to a trial, so only the first scenario has those.
   staged = rig.machine.checkpoint()
-  for fault in faults(scheme) {
+  for at, fault in faults(scheme) {
+    invariant at == 0 or cuts.is_empty()
+    invariant if went_well(scenarios) and are_safe(cuts) { every_waking_was_safe() }
+
     rig.machine.fault = fault
     uncut = rig.run_uncut()
     log = rig.machine.take_log()
@@ -133,6 +149,8 @@ pub fn rehearse(
 }
 
 fn faults(scheme: Scheme) -> List<Fault?> {
+  claim result.size > 0
+
   var all: List<Fault?> = [none]
   for step in scheme.steps.filter(step => step.new is not none) {
     for flaw in Flaw.all { all.push(Fault { board: step.board, flaw }) }
@@ -179,6 +197,8 @@ fn Rig.run_uncut(edit self) -> Ending {
 
 // Replays a log, and cuts the power before each event and partway through each write.
 fn Rig.cut_everywhere(edit self, log: [Event], cuts_in_a_row: Int) -> List<Cut> {
+  claim if are_safe(result) { every_waking_was_safe() }
+
   var cuts = List<Cut>()
   for at, event in log {
     operation = operation_of(event)
@@ -213,6 +233,8 @@ fn operation_of(event: Event) -> Operation {
 
 // Brings the power back and lets the main board recover, and then tries cutting that recovery too.
 fn Rig.power_up(edit self, cuts_left: Int) -> (Outcome, Tally) {
+  claim if result.0.ending is not :unsafe(_) and result.1.unsafe == 0 { every_waking_was_safe() }
+
   asleep = @machine.checkpoint()
   outcome = @wake()
   log = @machine.take_log()
@@ -261,6 +283,10 @@ fn Rig.recover(edit self) -> Bool {
 
 // Judges where the boards end up, after one more power cut to show that it lasts.
 fn Rig.finish(edit self) -> Ending {
+  claim before Rig.find_hazard(_) {
+    after Rig.recover(_) returned _ { Machine.power_cycle called }
+  }
+
   claim if result is not :unsafe(_) {
     Rig.recover returned true and last Rig.find_hazard returned none
   }
@@ -291,6 +317,8 @@ fn Rig.find_hazard(edit self) -> Hazard? {
 
 // Presses Start, before anything is repaired.
 fn Rig.observe(edit self) -> Observation {
+  claim last wash.press_start returned has_started and result.has_washed == has_started
+
   washes_before = @machine.wash_count
   _ = with Boards, Drum = edit @machine { wash.press_start(@table) }
 

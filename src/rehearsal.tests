@@ -189,3 +189,7 @@ test "an image that ends at the edge of a page or a sector is staged over used f
   scenarios = rehearse(Scheme { steps }, contents, change, table_for(samples.order), 1)
   expect scenarios[0].uncut == :all_new and tally(scenarios).unsafe == 0
 }
+
+test "the trials of the update before don't count as confirmations" {
+  expect not sample_rig().machine.has_passed_trial(each(Board.all))
+}

@@ -25,3 +25,14 @@ test "an unsafe cut is never folded into safe ones, even in a failed trial" {
 
   expect text.contains("11 old, 1 UNSAFE") and text.ends_with("1 were unsafe.\n")
 }
+
+test "a cut's row shows the unsafe runs that follow it" {
+  cut = Cut { ..cut_ending(:all_old), further: Tally { all_old: 1, unsafe: 3 } }
+  fault = Fault { board: :radio, flaw: :trips_power }
+  text = rehearsal_text(
+    [Scenario { fault, uncut: :all_old, cuts: [cut] }],
+    samples.scheme_from(1),
+    false,
+  )
+  expect text.lines()[3].ends_with("1 old, 3 UNSAFE") and text.ends_with("3 were unsafe.\n")
+}
