@@ -42,28 +42,55 @@ Two versions can talk only if a `talk` line says so.
 
 Each step is recorded by a one-byte mark. The formats are at the top of src/scheme.stet,
 src/journal.stet, src/progress.stet and src/bootloader.stet. The main board's code is
-src/staging.stet, src/updater.stet and src/wash.stet, and src/machine.stet simulates the hardware.
+src/staging.stet, src/updater.stet, src/roll_call.stet and src/wash.stet, and src/machine.stet
+simulates the hardware.
 
 ## What's proved
-- The drum starts only when every board has answered, and the table lets each pair of their versions
-  talk. It does start then. Reading the table, and looking up one pair in it, are only tested.
-- An order that's found works at the start, at the end and after each switch. If none is found, no
-  order of the four boards does. No file is saved then, or when the rehearsal counts an unsafe run.
-- The main board switches only the board whose turn the journal says it is, and to a new image only
-  after a passed trial. Once it has recorded a failed trial, it only switches boards back. Each
-  recovery ends.
-- Boards that are switched that way, in a safe order, can all talk whenever the power fails and
-  however often, and end all new or all old. That's proved of a model (src/recovery.stet), which
-  assumes that the journal reads back as written and that a torn switch leaves one slot or the other.
-- The updater erases an old image only when the journal has every board confirmed, and every updated
-  board has just said that it runs its new image. Staging writes only to the other slot from the one
-  that a board said it was running, and erases no slot while the journal shows an unfinished update.
-- No bytes can crash the readers of a scheme, a slot or the journal's marks.
+- **The table** allows a pair of versions exactly when a `talk` line names it, either way round.
+  Splitting the file into lines and words, and reading a version number, are only tested.
+- **The drum** starts only when every board has answered, and the table lets each pair of their
+  versions talk. It does start then.
+- **An order** that's found works at the start, at the end and after each switch. If none is found, no
+  order of the four boards does, and no file is saved. A scheme that's saved is the one that was
+  rehearsed, and it carries out a safe order for the versions and the table that were read.
+- **The main board** switches only the board whose turn the journal says it is. It switches to a new
+  image only after a passed trial, and once the boards confirmed so far have said that they run their
+  new images. Once it has recorded a failed trial, it only switches boards back. Each recovery ends.
+- **An old image** is erased by the updater only when the journal has every board confirmed, and every
+  updated board has just said that it runs its new image. Staging writes only to the other slot from
+  the one that a board said it was running. It writes nothing if it finds an unfinished update, a
+  damaged journal, or a finished one that the updated boards contradict.
+- **Power cuts.** Opening the journal takes effect whole or not at all. From then on, however often the
+  power fails and whichever bits tear, every board wakes up and they can all talk, and no old image is
+  gone until every updated board has passed its trial and switched. Once the power stays on, they end
+  all new or all old, and all old if an image never passes its trial. That's proved by running the
+  main board's own code on the bytes of the journal and the selectors (src/power_cuts.stet), with
+  these limits:
+  - It assumes the hardware in src/model.stet. There, flash changes only when it's written, a torn
+    bit reads the same every time, and a slot keeps its image until it's written to.
+  - It starts once the new images are stored. Cuts while they're being copied are only tested.
+  - It has its own copy of the loop in `updater.resume`, which is proved to do nothing but load the
+    journal and take one action after another. A test compares the two.
+  - It leaves out a run that panics, as one that programmed flash that isn't blank would.
+- **The rehearsal** calls a run safe only if what it sees of the machine is safe, both on waking and at
+  the end, and the main board finishes with the boards all new or all old. With no cut and no fault
+  that has to be all new, and with a flawed image all old. If any run is unsafe, nothing is saved, and
+  the command fails: with 4, once its report is printed.
+- **The formats.** A scheme and every history of marks read back as written, and impossible marks are
+  refused. No bytes can crash the readers of a scheme, a slot, a selector or the marks.
 
 ## What's only tested
-- That the scheme and the journal read back as written, including every history of marks.
-- The bootloaders, the simulated flash, the rehearsal's own verdicts and the report.
+- Reading the `board` lines, and the messages for bad input.
+- That a damaged scheme in the journal is noticed, which is tried with each single bit flipped. Two
+  kinds of damage can't be told from a cut while the journal is opened, and count as no journal: a
+  scheme and its seal wiped wholly blank, and a damaged one beside marks that are blank or finished.
+- That staging accepts a valid update and copies it correctly, and that a bootloader tells a whole
+  image from a damaged one.
+- The simulated machine, what the rehearsal sees of it, that it cuts at every write, and the report.
 - The reasons that are given when there's no safe order, and that switching back and forth wouldn't
   have helped. Both are tried on all 4,096 tables of which board has to wait for which.
-- That the whole update survives torn writes. The rehearsal also checks that on each run, with three
-  patterns of torn bits. Nothing here has run on real hardware.
+
+## What's checked on each run
+The rehearsal checks that your whole update, staging included, survives three patterns of torn bits.
+It panics if a write crosses a page, or programs flash that isn't blank. Nothing here has run on real
+hardware.
