@@ -77,9 +77,6 @@ pub fn Write.apply_torn(self, edit cells: [u8], tear: Tear, seed: u64) {
   (start, end) = @span()
   var noise = (seed +% 1) *% 0x9e37_79b9_7f4a_7c15
   for at, edit cell in cells[start..end] {
-    invariant every i in start + at..cells.size { cells[i] == (old cells)[i] }
-    invariant @may_leave(old cells, cells)
-
     // The bits of this byte that are in the first half of the write's bits.
     early: u8 = match 2 * at + 1 - (end - start) {
       0 => 0x0f
@@ -144,12 +141,6 @@ pub spec fn is_blank(cells: [u8]) -> Bool {
 // Some bit is set in both halves. This isn't a seal, and no torn erase can make it one.
 pub spec fn is_void(cells: [u8], at: Int) -> Bool {
   0 <= at <= cells.size - seal_size and any i in 0..4 { cells[at + i] & cells[at + i + 4] != 0 }
-}
-
-pub proof fn blank_flash_is_void(cells: [u8], at: Size) {
-  require at + seal_size <= cells.size, cells[at] == blank, cells[at + 4] == blank
-
-  claim is_void(cells, at)
 }
 
 // A seal that has gained any bits is void.

@@ -120,7 +120,6 @@ fn resume(edit model: Model, _planned: Scheme) {
   :journal(found) = load(edit model) else return
   var open = copy found
   while model.power.is_on and open.progress.next_action() is not :finished {
-    invariant has_update(model, _planned) and only_sound_boards_passed(old model, model)
     invariant if model.power.is_on { is_awake(model) and is_in_step(model, open) }
     decreases open.progress.marks_left()
 
@@ -137,6 +136,7 @@ pub fn live_through(edit model: Model, planned: Scheme, supplies: [Power]) {
   claim terminates
 
   for at, supply in supplies {
+    // Each power-up leaves what the next one needs, so the number of cuts doesn't matter.
     invariant has_update(model, planned) and only_sound_boards_passed(old model, model)
     invariant if at > 0 and model.power.is_on { has_finished(model) }
 

@@ -43,14 +43,6 @@ proof fn erasing_the_head(tried: Attempt) {
   require tried.is_possible(), tried.write == :erase(0)
 
   claim tried.erases_head()
-
-  (was, left) = (head_of(tried.was), head_of(tried.left))
-  prove every at in 0..head_size { left[at] & was[at] == was[at] }
-  prove every at in slots_at..slots_at + 4 {
-    if was[at] & was[at + 4] != 0 { left[at] & left[at + 4] != 0 }
-  }
-
-  if tried.is_whole { flash.blank_flash_is_void(left, slots_at) }
 }
 
 spec fn Attempt.erases_marks(self) -> Bool {
@@ -76,10 +68,6 @@ proof fn writing_the_scheme(tried: Attempt, encoded: [u8]) {
   require tried.is_possible(), tried.write is :program(0, bytes) and bytes == encoded
 
   claim tried.writes_scheme(encoded)
-
-  if encoded.size == slots_at and is_blank(head_of(tried.was)) {
-    flash.blank_flash_is_void(head_of(tried.left), slots_at)
-  }
 }
 
 spec fn Attempt.writes_seal(self, sealed: [u8]) -> Bool {
@@ -103,7 +91,6 @@ proof fn writing_the_seal(tried: Attempt, sealed: [u8]) {
       and unseal(sealed, 0) is not none
       and is_blank(head_of(tried.was)[slots_at..]) {
     head = head_of(tried.left)
-    prove every i in 0..seal_size { head[slots_at + i] & sealed[i] == sealed[i] }
     prove if tried.is_whole {
       every i in 0..seal_size { head[slots_at + i] == sealed[i] }
     }
@@ -122,10 +109,6 @@ proof fn clearing_a_byte(tried: Attempt, place: Size) {
   }
 
   claim if tried.is_whole { marks_of(tried.left)[place] != blank }
-
-  prove every at in 0..journal.flash_size {
-    at == marks_at + place or tried.left[at] == tried.was[at]
-  }
 }
 
 // The journal reads as it does with the mark, or if that was torn, perhaps as it did before.
@@ -147,8 +130,6 @@ proof fn writing_a_mark(tried: Attempt, open: Journal, mark: Mark) {
       and tried.write is :program(at, [0])
       and at == marks_at + open.progress.place_of(mark) {
     clearing_a_byte(tried, open.progress.place_of(mark))
-    unfold found_in(tried.was)
-    unfold found_in(tried.left)
     progress.a_mark_reads_back(marks_of(tried.was), open.progress, mark, marks_of(tried.left))
   }
 }
