@@ -124,6 +124,10 @@ fn run(options: Options) {
 
   claim never uses files except [files.read, io.is_same_file, io.save]
 
+  claim after rehearsal.rehearse(_, _, _, _, _) returned scenarios {
+    rehearsal.went_well(scenarios) or print failed _ or fails Stop { exit_code: 4, .. }
+  }
+
   folder = options.folder.path()
   update = read_manifest(folder)
   images = read_images(folder, update)
