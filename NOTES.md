@@ -27,8 +27,8 @@
 - Erasing an old image erases the sector with its header. The next update erases what else it needs.
 - The main board refuses an update while one is unfinished, if the journal is damaged, or if a board
   isn't running the version that the scheme was made for.
-- A journal is damaged if its marks are impossible, or if its scheme can't be read and its marks show
-  an update under way.
+- A journal is damaged if its marks are impossible, or if its scheme is neither readable nor blank
+  and its marks show an update under way. Beside a blank scheme, marks mean nothing.
 - If the journal is damaged, or a board isn't on the image that its marks say it confirmed, the main
   board leaves the update as it is, and refuses another. The Start button still goes by the running
   versions. A retreat that has begun does carry on, since it erases nothing, and may revive a board.
