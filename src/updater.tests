@@ -77,3 +77,35 @@ test "a stray mark doesn't get a board switched out of turn" {
   expect samples.resume(edit machine) fails :boards_disagree
   expect machine.take_log().is_empty()
 }
+
+// The first boards in the order have been switched and confirmed, and then the power has failed.
+fn confirmed(count: Int) -> Machine {
+  var machine = staged()
+  start = machine.checkpoint()
+  samples.resume(edit machine)
+  log = machine.take_log()
+  machine.go_back(start)
+  for event in log {
+    open = with JournalFlash = edit machine { journal.load() }
+    if open is :journal(found) and found.progress.confirmed == count { break }
+    machine.replay(event)
+  }
+
+  machine.power_cycle()
+  machine
+}
+
+// The boards' major versions, in switching order.
+fn wake_in_order(edit machine: Machine) -> List<u16>? {
+  versions = try samples.wake(edit machine)
+  samples.order.map(board => versions[Int(board)].major)
+}
+
+test "a stray mark doesn't get a board switched back out of turn" {
+  // The motor has failed its trial and been restored. Mark 14 wrongly says that display has too.
+  var machine = confirmed(2)
+  samples.add_stray_marks(edit machine, [6, 12, 13, 14])
+  samples.resume(edit machine) catch _ {}
+  expect wake_in_order(edit machine) == [2, 2, 1, 1]
+  expect samples.resume(edit machine) fails :boards_disagree
+}
