@@ -108,6 +108,10 @@ pub fn Model.would_boot(self) -> Combination? {
   ]
 }
 
+pub spec fn Model.is_awake(self) -> Bool {
+  @power.is_on and every board in @boards { board.booted == slot_in(board.selector) }
+}
+
 pub fn Model.power_up(edit self, supply: Power) {
   claim @power.is_on and @journal == old @journal
   claim every at, board in old @boards {

@@ -60,10 +60,6 @@ spec fn is_in_step(model: Model, open: Journal) -> Bool {
     and every at in 0..board_count { is_in_place(model.boards, open, at) }
 }
 
-spec fn is_awake(model: Model) -> Bool {
-  model.power.is_on and every board in model.boards { board.booted == slot_in(board.selector) }
-}
-
 // The machine is somewhere in this update, or at its end.
 spec fn has_update(model: Model, planned: Scheme) -> Bool {
   found_in(model.journal) is :journal(open) and open.scheme == planned and is_in_step(model, open)
@@ -94,9 +90,9 @@ pub fn begin_update(edit model: Model, planned: Scheme, old_slots: [Slot; board_
 // Wherever the power fails in an action, the boards are in step with what the journal then reads.
 // If it doesn't fail, the action doesn't halt, and the journal in memory is the one in flash.
 fn act(edit model: Model, edit open: Journal) {
-  proved require is_awake(model), is_in_step(model, open)
+  proved require model.is_awake(), is_in_step(model, open)
   claim has_update(model, (old open).scheme)
-  claim if model.power.is_on { succeeds and is_awake(model) and is_in_step(model, open) }
+  claim if model.power.is_on { succeeds and model.is_awake() and is_in_step(model, open) }
   claim only_sound_boards_passed(old model, model)
   claim if succeeds and (old open).progress.next_action() is not :finished {
     open.progress.marks_left() < (old open).progress.marks_left()
@@ -113,14 +109,14 @@ spec fn has_finished(model: Model) -> Bool {
 // This is the loop of `updater.resume`, whose own invariant couldn't name the model. That function
 // claims that it makes these calls and no others.
 fn resume(edit model: Model, _planned: Scheme) {
-  proved require is_awake(model), has_update(model, _planned)
+  proved require model.is_awake(), has_update(model, _planned)
   claim has_update(model, _planned) and only_sound_boards_passed(old model, model)
   claim if model.power.is_on { succeeds and has_finished(model) }
 
   :journal(found) = load(edit model) else return
   var open = copy found
   while model.power.is_on and open.progress.next_action() is not :finished {
-    invariant if model.power.is_on { is_awake(model) and is_in_step(model, open) }
+    invariant if model.power.is_on { model.is_awake() and is_in_step(model, open) }
     decreases open.progress.marks_left()
 
     act(edit model, edit open)
