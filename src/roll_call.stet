@@ -2,6 +2,7 @@
 // board switched out of turn, or an old image erased.
 import ./bus { Boards, Running }
 import ./journal { Journal }
+import ./progress { StepIndex }
 
 // Whether each board that the journal has confirmed is running its new image.
 pub fn confirmed_run_new_images(open: Journal) -> Bool {
@@ -20,6 +21,25 @@ pub fn confirmed_run_new_images(open: Journal) -> Bool {
     if Boards.running(step.board) != (Running { slot: open.old_slots[at].other(), image: new }) {
       return false
     }
+  }
+
+  true
+}
+
+// Whether each board that comes after this step is running its old version.
+pub fn later_run_old_versions(open: Journal, turn: StepIndex) -> Bool {
+  claim if result {
+    every at, step in open.scheme.steps {
+      if at > turn {
+        any Boards.running(asked) returned answer {
+          asked == step.board and answer?.image.version == step.old_version
+        }
+      }
+    }
+  }
+
+  for step in open.scheme.steps[turn + 1..] {
+    if Boards.running(step.board)?.image.version != step.old_version { return false }
   }
 
   true

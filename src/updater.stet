@@ -9,7 +9,7 @@ import ./roll_call
 // Neither can come from a power cut or a failed trial. The main board leaves everything as it is.
 pub type Halt =
   | damaged_journal
-  | boards_disagree  // The journal says that a board is on its new image, and it isn't.
+  | boards_disagree  // The journal says that a board is on one image, and it isn't.
 
 pub fn resume() {
   // It takes one action after another, from the journal as it's found, until that has finished.
@@ -120,6 +120,7 @@ pub fn act(edit open: Journal) {
     }
     :give_up => journal.mark(edit open.progress, :retreating)
     :restore_old(at) => {
+      if not roll_call.later_run_old_versions(open, at) { fail Halt.boards_disagree }
       Boards.select(open.scheme.steps[at].board, open.old_slots[at])
       journal.mark(edit open.progress, :settled)
     }

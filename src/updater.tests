@@ -109,3 +109,12 @@ test "a stray mark doesn't get a board switched back out of turn" {
   expect wake_in_order(edit machine) == [2, 2, 1, 1]
   expect samples.resume(edit machine) fails :boards_disagree
 }
+
+test "a retreat revives a confirmed board whose new image has been damaged" {
+  var machine = confirmed(2)
+  samples.add_stray_marks(edit machine, [6, 12])
+  with Boards = edit machine { Boards.erase(:radio, :b, 0) }
+  expect samples.wake(edit machine) is none
+  samples.resume(edit machine)
+  expect samples.wake(edit machine) == samples.versions(1)
+}
