@@ -1,5 +1,6 @@
 // An update for the tests, from version N.0 to the next on each board.
 import ./boards { Board, Combination, Version }
+import ./bootloader { Slot }
 import ./bus { Boards }
 import ./compatibility { Side, Table }
 import ./image { Image }
@@ -69,5 +70,15 @@ pub fn wake(edit machine: Machine) -> Combination? {
 pub fn add_stray_marks(edit machine: Machine, places: [Int]) {
   for place in places {
     machine.replay(:write(:journal, :program(journal.marks_at + place, [0])))
+  }
+}
+
+// Puts some other firmware in a slot, as a board that was fitted in service might have.
+pub fn install(edit machine: Machine, board: Board, slot: Slot, major: u16) {
+  described = Image.describe(Version { major, minor: 0 }, "other") else panic("it isn't empty")
+  with Boards = edit machine {
+    Boards.erase(board, slot, 0)
+    Boards.program(board, slot, bootloader.image_start, "other")
+    Boards.program(board, slot, 0, bootloader.header(described))
   }
 }

@@ -118,3 +118,19 @@ test "a retreat revives a confirmed board whose new image has been damaged" {
   samples.resume(edit machine)
   expect samples.wake(edit machine) == samples.versions(1)
 }
+
+test "a board isn't switched back to an old image that has been damaged" {
+  var machine = confirmed(2)
+  machine.fault = Fault { board: :motor, flaw: :fails_self_test }
+  machine.tear(:slot(:radio, :a), :program(bootloader.image_start, [0]), :early, 0)
+  samples.resume(edit machine) catch _ {}
+  expect wake_in_order(edit machine) == [2, 1, 1, 1]
+  expect samples.resume(edit machine) fails _
+}
+
+test "a board isn't switched to firmware that the scheme doesn't name" {
+  var machine = confirmed(1)
+  samples.install(edit machine, :display, :a, 7)
+  samples.resume(edit machine) catch _ {}
+  expect wake_in_order(edit machine) == [1, 1, 1, 1]
+}
