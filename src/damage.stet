@@ -1,6 +1,7 @@
 // Runs the updater's own actions on model.stet, to prove that they never break a working machine.
-// power_cuts.stet takes the journal's marks to be true, and here they may say anything at all. The
-// command doesn't call these functions.
+// power_cuts.stet takes the journal and the slots to be as they were written. Here the marks may
+// say anything, and a slot that isn't selected may hold anything. The command doesn't call this
+// file.
 import ./bus { Boards }
 import ./compatibility { Table }
 import ./journal { Journal, JournalFlash }
@@ -26,17 +27,9 @@ spec fn is_on_course(model: Model, planned: Scheme) -> Bool {
   }
 }
 
-spec fn has_every_image(model: Model, open: Journal) -> Bool {
-  every at, step in open.scheme.steps {
-    images = model.boards[Int(step.board)].images
-    images[Int(open.old_slots[at])]?.version == step.old_version
-      and (step.new is none or images[Int(open.old_slots[at].other())] == step.new)
-  }
-}
-
 // Wherever the power fails in an action, and whether or not it halts, the boards stay on course.
 pub fn act(edit model: Model, edit open: Journal) {
-  proved require model.is_awake(), is_on_course(model, open.scheme), has_every_image(model, open)
+  proved require model.is_awake(), is_on_course(model, open.scheme)
   claim is_on_course(model, (old open).scheme)
   claim if model.power.is_on { model.is_awake() }
 

@@ -2,6 +2,7 @@ import ./boards { Board }
 import ./bootloader { Slot }
 import ./bus { PowerCut }
 import ./machine { Fault, Machine }
+import ./progress { Mark, Progress }
 import ./samples
 
 fn staged(stays: [Board] = []) -> Machine {
@@ -133,4 +134,50 @@ test "a board isn't switched to firmware that the scheme doesn't name" {
   samples.install(edit machine, :display, :a, 7)
   samples.resume(edit machine) catch _ {}
   expect wake_in_order(edit machine) == [1, 1, 1, 1]
+}
+
+type SwitchCount = Int where 0 <= it <= 4
+
+// The claim in damage.stet leaves out a run that panics, and has no bytes in its slots.
+test "whatever the marks and the spare slots hold, the boards stay on the safe order" (
+  switched: SwitchCount,
+  history: [Mark],
+  spares: [(Board, u16?)],
+  fault: Fault?,
+) {
+  var machine = staged()
+  machine.fault = fault
+  for board in samples.order[..switched] {
+    spare = spare_slot(machine, board)
+    with Boards = edit machine { Boards.select(board, spare) }
+  }
+
+  var told = Progress {}
+  for mark in history {
+    if not told.allows(mark) { continue }
+    samples.add_stray_marks(edit machine, [told.place_of(mark)])
+    told = told.after(mark)
+  }
+
+  for (board, other_major) in spares {
+    spare = spare_slot(machine, board)
+    with Boards = edit machine { Boards.erase(board, spare, 0) }
+    if other_major is some(major) { samples.install(edit machine, board, spare, major) }
+  }
+
+  _ = machine.take_log()
+  start = machine.checkpoint()
+  samples.resume(edit machine) catch _ {}
+  log = machine.take_log()
+  machine.go_back(start)
+  for event in log {
+    machine.replay(event)
+    expect wake_in_order(edit machine) is some(majors)
+      and majors.all(major => major is 1 | 2)
+      and majors.reversed().is_sorted()
+  }
+}
+
+fn spare_slot(machine: Machine, board: Board) -> Slot {
+  bootloader.selected(machine.cells(:selector(board))).other()
 }
