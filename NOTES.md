@@ -32,8 +32,9 @@
 - If the journal is damaged, or a board isn't on the image that its marks say it confirmed, the main
   board leaves the update as it is, and refuses another. The Start button still goes by the running
   versions. A retreat that has begun doesn't ask the confirmed boards, since it may revive one.
-- A board is switched back only while every board after it runs its old version. Otherwise the
-  retreat stops there, and is tried again at the next power-up.
+- A board is switched back only if its old slot still holds its old version, and every board after it
+  runs its own. Otherwise the retreat stops there, and is tried again at the next power-up.
+- A spare slot that no longer holds the scheme's image isn't booted, and counts as a failed trial.
 - After a retreat, another update is refused unless each updated board is back in its old slot.
 - A version is MAJOR.MINOR or MAJOR.MINOR.PATCH, each up to 65535 with no leading zero. 1.4 is 1.4.0.
 - At least one board has to get a new image. That may be a lower version, but not the same one.

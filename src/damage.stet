@@ -34,6 +34,7 @@ pub fn act(edit model: Model, edit open: Journal) {
   claim if model.power.is_on { model.is_awake() }
 
   proof { cases open.progress.next_action() }
+  proof { cases recovery.step_in_doubt(open.progress) }
   with Boards, JournalFlash = edit model { updater.act(edit open) }
 }
 

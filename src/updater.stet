@@ -6,10 +6,11 @@ import ./journal { Journal, JournalFlash }
 import ./recovery { step_in_doubt }
 import ./roll_call
 
-// Neither can come from a power cut or a failed trial. The main board leaves everything as it is.
+// None comes from a power cut or a failed trial alone. The main board leaves everything as it is.
 pub type Halt =
   | damaged_journal
   | boards_disagree  // The journal says that a board is on one image, and it isn't.
+  | old_image_lost   // A retreat has nothing to switch a board back to.
 
 pub fn resume() {
   // It takes one action after another, from the journal as it's found, until that has finished.
@@ -108,12 +109,14 @@ pub fn act(edit open: Journal) {
       step = open.scheme.steps[at]
       if step.new is not none {
         journal.mark(edit open.progress, :trying)
-        if not Boards.trial_boot(step.board, open.old_slots[at].other()) {
+        spare = open.old_slots[at].other()
+        if Boards.inspect(step.board, spare) != step.new
+            or not Boards.trial_boot(step.board, spare) {
           journal.mark(edit open.progress, :retreating)
           return
         }
 
-        Boards.select(step.board, open.old_slots[at].other())
+        Boards.select(step.board, spare)
       }
 
       journal.mark(edit open.progress, :confirmed)
@@ -121,7 +124,10 @@ pub fn act(edit open: Journal) {
     :give_up => journal.mark(edit open.progress, :retreating)
     :restore_old(at) => {
       if not roll_call.later_run_old_versions(open, at) { fail Halt.boards_disagree }
-      Boards.select(open.scheme.steps[at].board, open.old_slots[at])
+      step = open.scheme.steps[at]
+      held = Boards.inspect(step.board, open.old_slots[at])
+      if held?.version != step.old_version { fail Halt.old_image_lost }
+      Boards.select(step.board, open.old_slots[at])
       journal.mark(edit open.progress, :settled)
     }
     :erase_old(at) => {

@@ -106,9 +106,8 @@ test "a stray mark doesn't get a board switched back out of turn" {
   // The motor has failed its trial and been restored. Mark 14 wrongly says that display has too.
   var machine = confirmed(2)
   samples.add_stray_marks(edit machine, [6, 12, 13, 14])
-  samples.resume(edit machine) catch _ {}
-  expect wake_in_order(edit machine) == [2, 2, 1, 1]
   expect samples.resume(edit machine) fails :boards_disagree
+  expect wake_in_order(edit machine) == [2, 2, 1, 1]
 }
 
 test "a retreat revives a confirmed board whose new image has been damaged" {
@@ -124,15 +123,14 @@ test "a board isn't switched back to an old image that has been damaged" {
   var machine = confirmed(2)
   machine.fault = Fault { board: :motor, flaw: :fails_self_test }
   machine.tear(:slot(:radio, :a), :program(bootloader.image_start, [0]), :early, 0)
-  samples.resume(edit machine) catch _ {}
+  expect samples.resume(edit machine) fails :old_image_lost
   expect wake_in_order(edit machine) == [2, 1, 1, 1]
-  expect samples.resume(edit machine) fails _
 }
 
 test "a board isn't switched to firmware that the scheme doesn't name" {
   var machine = confirmed(1)
   samples.install(edit machine, :display, :a, 7)
-  samples.resume(edit machine) catch _ {}
+  samples.resume(edit machine)
   expect wake_in_order(edit machine) == [1, 1, 1, 1]
 }
 
