@@ -165,6 +165,7 @@ fn save_if_safe(scheme: Scheme, scenarios: [Scenario], out: Path?) {
 
 fn main() -> u8 {
   claim every run(_) failed stop { result == stop.exit_code }
+  claim run called or cli.read failed _
   claim never uses files except [run]
 
   options = cli.read<Options>("fourboards") catch e { return cli.report(e) }

@@ -14,6 +14,7 @@ pub fn press_start(table: Table) -> Bool {
     last ask_versions returned some(versions) and table.works(versions)
   }
 
+  claim ask_versions called
   claim if last ask_versions returned some(versions) and table.works(versions) { result }
   claim result == Drum.start called
 
