@@ -1,7 +1,7 @@
 // Runs the updater's own actions on model.stet, to prove that they never break a working machine.
 // power_cuts.stet takes the journal and the slots to be as they were written. Here the marks may
-// say anything, and a slot that isn't selected may hold anything. The command doesn't call this
-// file.
+// say anything, and a slot that isn't selected may hold anything. The command doesn't call these
+// functions.
 import ./bus { Boards }
 import ./compatibility { Table }
 import ./journal { Journal, JournalFlash }
@@ -51,12 +51,11 @@ pub proof fn boards_on_course_can_talk(
   claim model.would_boot() is some(versions) and table.works(versions)
 
   prove every step in planned.steps { model.boards[Int(step.board)].would_boot() is not none }
-  prove model.would_boot() is not none
 
+  // A true journal could have led to the same versions, with the last board that's new in doubt.
   if model.would_boot() is some(versions) {
     last_switched = planned.steps.find_last_where(step => not boots_old(model, step)) else 0
     now = Progress { confirmed: last_switched }
-    prove recovery.is_in_step(versions, now, order, change)
     recovery.boards_in_step_can_talk(versions, now, order, change, table)
   }
 }

@@ -1,5 +1,5 @@
-// The hardware that power_cuts.stet runs the main board's code on. Its proofs assume all of this
-// file, and hold for every value of these types.
+// The hardware that power_cuts.stet and damage.stet run the main board's code on. Their proofs
+// assume all of this file, and hold for every value of these types.
 import ./boards { Board, Combination, Version, board_count }
 import ./bootloader { Slot, selected, selector_size }
 import ./bus { Boards, PowerCut, Running }

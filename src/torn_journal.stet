@@ -87,6 +87,7 @@ proof fn writing_the_seal(tried: Attempt, sealed: [u8]) {
 
   claim tried.writes_seal(sealed)
 
+  // A torn seal is the whole one with some bits still set, and those make it void.
   if sealed.size == seal_size
       and unseal(sealed, 0) is not none
       and is_blank(head_of(tried.was)[slots_at..]) {
