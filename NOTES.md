@@ -9,7 +9,23 @@
   the power could fail just then, and "every interruption leaves a combination that can work".
 - **How does a machine with a damaged journal get updated again?** Here it doesn't, until someone
   services it and erases the journal, since its spare slots may hold old images that are still needed.
-  The same goes for one whose boards contradict a finished journal, as a replaced board may.
+  The same goes for one whose boards contradict its journal, as a replaced board may, and for one
+  whose retreat has stopped at a lost old image.
+- **How does the main board get the new table?** Here it's taken to have the one in update.txt
+  already. The scheme doesn't carry the table, and staging doesn't check it. A main board whose table
+  lacks the new versions completes the update, erases the old images, and then never washes.
+- **How large are the slots?** Here each is made to fit its image, so an image that's too large for
+  the real board passes the rehearsal. update.txt could give each board's slot size.
+- **Should a bootloader fall back to its other slot?** Here it doesn't. If the selector's latest
+  record stops reading after the old image is erased, as one that was torn might on real flash, the
+  board doesn't boot, though its new image is whole.
+- **Should a confirmed board that dies before the others have confirmed start a retreat?** Here the
+  update halts, and the machine doesn't wash, though the old images would bring it back.
+- **Should a board that's replaced during an update stop it?** Here it doesn't, if that board has no
+  new image. The old images are then erased even if the fitted version can't talk to the new ones.
+- **Must rule 3 survive a scheme that's wiped wholly blank?** Here it doesn't: that reads as no
+  journal, so an update made for the mixed versions can erase old images. Telling it from a cut while
+  the journal is opened needs a change of format.
 
 ## Rules that must always hold
 1. My machine never starts a wash with an incompatible pair of boards.
@@ -18,6 +34,7 @@
 4. Once the power stays on, every board ends up on its new image, or every board on its old one.
    If a new image keeps failing its trial boot, it's the old one.
 5. I'm told that there's no safe order exactly when there's none, and then nothing is changed.
+6. A wrong mark or a damaged spare slot may stop an update, but never breaks a working machine.
 
 ## Other rules
 - A power cut before the journal is written leaves the old images running. The main board isn't

@@ -37,7 +37,8 @@ Two versions can talk only if a `talk` line says so.
 1. The main board copies each new image to its board's spare slot, and reads it back.
 2. It writes the scheme to its journal. From here on, it continues or retreats by itself after a cut.
 3. Each board in turn has a trial boot, and is switched for good and confirmed if that passes.
-4. If a trial fails, or is cut short twice, the boards are switched back in reverse order.
+4. If a trial fails, or is cut short twice, the boards are switched back in reverse order. That
+   stops short if an old image is gone, or if the boards contradict the journal.
 5. Once every board has confirmed, the old images are erased.
 
 Each step is recorded by a one-byte mark. The formats are at the top of src/scheme.stet,
@@ -68,10 +69,15 @@ simulates the hardware.
   these limits:
   - It assumes the hardware in src/model.stet. There, flash changes only when it's written, a torn
     bit reads the same every time, and a slot keeps its image until it's written to.
+  - It assumes that the main board's table is the one in update.txt. The scheme doesn't carry it.
   - It starts once the new images are stored. Cuts while they're being copied are only tested.
   - It has its own copy of the loop in `updater.resume`, which is proved to do nothing but load the
     journal and take one action after another. A test compares the two.
   - It leaves out a run that panics, as one that programmed flash that isn't blank would.
+- **Damage.** Whatever the journal's marks say, and whatever is in the slots that aren't selected, no
+  step of an update or a retreat breaks a working machine: boards that are somewhere on the safe order
+  stay on it, even if the power fails (src/damage.stet). The update may then stop unfinished. This has
+  the limits above, and doesn't cover damage to a selector or to an image that a board is running.
 - **The rehearsal** calls a run safe only if what it sees of the machine is safe, both on waking and at
   the end, and the main board finishes with the boards all new or all old. With no cut and no fault
   that has to be all new, and with a flawed image all old. If any run is unsafe, nothing is saved, and
@@ -80,10 +86,11 @@ simulates the hardware.
   refused. No bytes can crash the readers of a scheme, a slot, a selector or the marks.
 
 ## What's only tested
-- Reading the `board` lines, and the messages for bad input.
+- Reading the `board` lines and their images, and the messages for bad input.
 - That a damaged scheme in the journal is noticed, which is tried with each single bit flipped. Two
   kinds of damage can't be told from a cut while the journal is opened, and count as no journal: a
   scheme and its seal wiped wholly blank, and a damaged one beside marks that are blank or finished.
+  After the first, another update may erase the old images of one that hadn't finished.
 - That staging accepts a valid update and copies it correctly, and that a bootloader tells a whole
   image from a damaged one.
 - The simulated machine, what the rehearsal sees of it, that it cuts at every write, and the report.
