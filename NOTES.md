@@ -1,31 +1,15 @@
 # Notes
 
 ## Open questions about the spec
-- **Is the main board one of the four?** The spec doesn't say. Here it's a fifth board, which keeps
-  the journal and the table of versions, and isn't updated itself.
-- **What about a pair of versions that the table leaves out?** Here they can't talk. Boards that
-  never talk to each other need a line that says any versions will do.
-- **May boards pass through a bad combination while no wash is running?** Here they may not, since
-  the power could fail just then, and "every interruption leaves a combination that can work".
-- **How does a machine with a damaged journal get updated again?** Here it doesn't, until someone
-  services it and erases the journal, since its spare slots may hold old images that are still needed.
-  The same goes for one whose boards contradict its journal, as a replaced board may, and for one
-  whose retreat has stopped at a lost old image.
 - **How does the main board get the new table?** Here it's taken to have the one in update.txt
   already. The scheme doesn't carry the table, and staging doesn't check it. A main board whose table
   lacks the new versions completes the update, erases the old images, and then never washes.
 - **How large are the slots?** Here each is made to fit its image, so an image that's too large for
   the real board passes the rehearsal. update.txt could give each board's slot size.
-- **Should a bootloader fall back to its other slot?** Here it doesn't. If the selector's latest
-  record stops reading after the old image is erased, as one that was torn might on real flash, the
-  board doesn't boot, though its new image is whole.
 - **Should a confirmed board that dies before the others have confirmed start a retreat?** Here the
   update halts, and the machine doesn't wash, though the old images would bring it back.
 - **Should a board that's replaced during an update stop it?** Here it doesn't, if that board has no
   new image. The old images are then erased even if the fitted version can't talk to the new ones.
-- **Must rule 3 survive a scheme that's wiped wholly blank?** Here it doesn't: that reads as no
-  journal, so an update made for the mixed versions can erase old images. Telling it from a cut while
-  the journal is opened needs a change of format.
 
 ## Rules that must always hold
 1. My machine never starts a wash with an incompatible pair of boards.
@@ -37,6 +21,9 @@
 6. A wrong mark or a damaged spare slot may stop an update, but never breaks a working machine.
 
 ## Other rules
+- The main board is a fifth board, which keeps the journal and the table, and isn't updated itself.
+- The boards never pass through a bad combination, even while no wash is running.
+- A bootloader doesn't fall back to its other slot, even if that holds a whole image.
 - A power cut before the journal is written leaves the old images running. The main board isn't
   assumed to keep the download, so the update has to be offered again.
 - A failed trial whose mark was lost to a power cut counts as a trial that was cut short.
@@ -45,10 +32,11 @@
 - The main board refuses an update while one is unfinished, if the journal is damaged, or if a board
   isn't running the version that the scheme was made for.
 - A journal is damaged if its marks are impossible, or if its scheme is neither readable nor blank
-  and its marks show an update under way. Beside a blank scheme, marks mean nothing.
+  and its marks show an update under way. A wholly blank scheme is no journal, whatever the marks.
 - If the journal is damaged, or a board isn't on the image that its marks say it confirmed, the main
-  board leaves the update as it is, and refuses another. The Start button still goes by the running
-  versions. A retreat that has begun doesn't ask the confirmed boards, since it may revive one.
+  board leaves the update as it is, and refuses another until the machine is serviced. The Start
+  button still goes by the running versions.
+- A retreat that has begun doesn't ask the confirmed boards, since it may revive one.
 - A board is switched back only if its old slot still holds its old version, and every board after it
   runs its own. Otherwise the retreat stops there, and is tried again at the next power-up.
 - A spare slot that no longer holds the scheme's image isn't booted, and counts as a failed trial.
