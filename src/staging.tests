@@ -1,7 +1,9 @@
+import ./compatibility { Side, Table }
 import ./journal { JournalFlash }
 import ./machine { Machine }
 import ./progress
 import ./samples
+import ./wash { Drum }
 
 test "staging fills the spare slots and opens the journal, and switches nothing" {
   var machine = samples.new_machine()
@@ -90,5 +92,20 @@ test "an update is refused if any board didn't boot" {
   with Boards = edit machine { Boards.erase(board, (try Boards.running(board)).slot, 0) }
   _ = machine.take_log()
   expect samples.begin(edit machine, samples.scheme_from(1), 1) fails :wrong_version(board)
+  expect machine.take_log().is_empty()
+}
+
+test "a machine whose table lacks the new versions still washes after it's offered them" {
+  var table = Table.new(), machine = samples.new_machine()
+  version = samples.versions(1)[0]
+  for a in Board.all {
+    for b in Board.all {
+      table.allow(Side { board: a, version }, Side { board: b, version })
+    }
+  }
+
+  samples.begin(edit machine, samples.scheme_from(1), 1) catch _ {}
+  samples.resume(edit machine)
+  with Boards, Drum = edit machine { expect wash.press_start(table) }
   expect machine.take_log().is_empty()
 }
