@@ -181,7 +181,9 @@ fn Rig.used(
 
 fn Rig.stage(edit self, scheme: Scheme, contents: [List<u8>; board_count]) {
   with Boards, JournalFlash = edit @machine {
-    staging.begin(scheme, contents) catch e { panic("the scheme doesn't fit its own machine: {e}") }
+    staging.begin(scheme, contents, @table) catch e {
+      panic("the scheme doesn't fit its own machine: {e}")
+    }
   }
 }
 

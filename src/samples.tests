@@ -32,6 +32,18 @@ pub fn table_for(turns: [Board]) -> Table {
   table
 }
 
+// A table that allows just this version with itself, or with none, any versions at all.
+pub fn table_of(version: Version?) -> Table {
+  var table = Table.new()
+  for a in Board.all {
+    for b in Board.all {
+      table.allow(Side { board: a, version }, Side { board: b, version })
+    }
+  }
+
+  table
+}
+
 pub fn contents(from: u16) -> [List<u8>; 4] {
   var images: [List<u8>; 4] = [[], [], [], []]
   for at in 0..4 {
@@ -54,8 +66,8 @@ pub fn scheme_from(from: u16, stays: [Board] = []) -> Scheme {
 
 pub fn new_machine() -> Machine { Machine.new(versions(1), [:a, :b, :b, :a], [image_size; 4]) }
 
-pub fn begin(edit machine: Machine, scheme: Scheme, from: u16) {
-  with Boards, JournalFlash = edit machine { staging.begin(scheme, contents(from)) }
+pub fn begin(edit machine: Machine, scheme: Scheme, from: u16, table: Table = table_of(none)) {
+  with Boards, JournalFlash = edit machine { staging.begin(scheme, contents(from), table) }
 }
 
 pub fn resume(edit machine: Machine) {

@@ -4,9 +4,11 @@
 import ./boards { Board, board_count }
 import ./bootloader { Slot }
 import ./bus { Boards }
+import ./compatibility { Table }
 import ./flash { page_size }
 import ./image { Image }
 import ./journal { JournalFlash }
+import ./planner { Change, Order }
 import ./roll_call
 import ./scheme { Scheme }
 
@@ -33,8 +35,19 @@ spec fn found_no_open_update() -> Bool {
   }
 }
 
-// `contents` has the new images, in the order of `Board.all`.
-pub fn begin(scheme: Scheme, contents: [List<u8>; board_count]) fails Refusal {
+// This is what power_cuts.stet and damage.stet need of a table, to show that it always allows a
+// wash.
+spec fn allows_washing_throughout(table: Table, scheme: Scheme) -> Bool {
+  any order: Order {
+    any change: Change {
+      planner.carries_out(scheme, order, change) and planner.is_safe(order, change, table)
+    }
+  }
+}
+
+// `contents` has the new images, in the order of `Board.all`. `_table` is the one that the Start
+// button uses.
+pub fn begin(scheme: Scheme, contents: [List<u8>; board_count], _table: Table) fails Refusal {
   // Staging switches nothing, and never writes to the slot that a board is running from.
   claim Boards.select never called and Boards.trial_boot never called
   claim before Boards.erase(board, slot, _) {
@@ -50,6 +63,11 @@ pub fn begin(scheme: Scheme, contents: [List<u8>; board_count]) fails Refusal {
   claim before Boards.erase(_, _, _) { found_no_open_update() }
   claim before Boards.program(_, _, _, _) { found_no_open_update() }
   claim before JournalFlash.write(_) { found_no_open_update() }
+
+  // Nothing is written for an update that the machine's own table would stop it washing on.
+  claim before Boards.erase(_, _, _) { allows_washing_throughout(_table, scheme) }
+  claim before Boards.program(_, _, _, _) { allows_washing_throughout(_table, scheme) }
+  claim before JournalFlash.write(_) { allows_washing_throughout(_table, scheme) }
 
   // The journal is opened only with the slots that the boards are running the old versions from,
   // and once each new image has read back from the other. power_cuts.stet starts from that.

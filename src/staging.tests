@@ -1,4 +1,3 @@
-import ./compatibility { Side, Table }
 import ./journal { JournalFlash }
 import ./machine { Machine }
 import ./progress
@@ -31,7 +30,8 @@ test "an update that doesn't fit the machine is refused before any write" {
 test "the journal isn't opened if an image doesn't read back"
     with Boards, JournalFlash = samples.new_machine() {
   Boards.inspect.answer_next(none)
-  expect begin(samples.scheme_from(1), samples.contents(1)) fails :not_stored(:radio)
+  table = samples.table_for(samples.order)
+  expect begin(samples.scheme_from(1), samples.contents(1), table) fails :not_stored(:radio)
   expect journal.load() is :nothing
 }
 
@@ -96,15 +96,9 @@ test "an update is refused if any board didn't boot" {
 }
 
 test "a machine whose table lacks the new versions still washes after it's offered them" {
-  var table = Table.new(), machine = samples.new_machine()
-  version = samples.versions(1)[0]
-  for a in Board.all {
-    for b in Board.all {
-      table.allow(Side { board: a, version }, Side { board: b, version })
-    }
-  }
-
-  samples.begin(edit machine, samples.scheme_from(1), 1) catch _ {}
+  var machine = samples.new_machine()
+  table = samples.table_of(samples.versions(1)[0])
+  samples.begin(edit machine, samples.scheme_from(1), 1, table) catch _ {}
   samples.resume(edit machine)
   with Boards, Drum = edit machine { expect wash.press_start(table) }
   expect machine.take_log().is_empty()
