@@ -1,9 +1,6 @@
 # Notes
 
 ## Open questions about the spec
-- **How does the main board get the new table?** Here it's taken to have the one in update.txt
-  already. The scheme doesn't carry the table, and staging doesn't check it. A main board whose table
-  lacks the new versions completes the update, erases the old images, and then never washes.
 - **How large are the slots?** Here each is made to fit its image, so an image that's too large for
   the real board passes the rehearsal. update.txt could give each board's slot size.
 - **Should a confirmed board that dies before the others have confirmed start a retreat?** Here the
@@ -19,6 +16,7 @@
    If a new image keeps failing its trial boot, it's the old one.
 5. I'm told that there's no safe order exactly when there's none, and then nothing is changed.
 6. A wrong mark or a damaged spare slot may stop an update, but never breaks a working machine.
+7. My machine never accepts an update that its own table would stop it washing on.
 
 ## Other rules
 - The main board is a fifth board, which keeps the journal and the table, and isn't updated itself.

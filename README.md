@@ -34,6 +34,10 @@ The folder has the new images and a file named update.txt, with a `board` line f
 Two versions can talk only if a `talk` line says so.
 
 ## How an update goes
+**The table has to reach the machine first.** The scheme doesn't carry it. The main board refuses an
+update, before any write, unless the table that its Start button uses allows the starting combination
+and the one after each switch. The rehearsed main board has the table in update.txt.
+
 1. The main board copies each new image to its board's spare slot, and reads it back.
 2. It writes the scheme to its journal. From here on, it continues or retreats by itself after a cut.
 3. Each board in turn has a trial boot, and is switched for good and confirmed if that passes.
@@ -54,6 +58,9 @@ simulates the hardware.
 - **An order** that's found works at the start, at the end and after each switch. If none is found, no
   order of the four boards does, and no file is saved. A scheme that's saved is the one that was
   rehearsed, and it carries out a safe order for the versions and the table that were read.
+- **An outdated table.** Staging writes nothing unless the table that it's given allows the starting
+  combination and the one after each switch, and never blames a table that does. The rehearsal gives
+  the same table to staging and to the Start button.
 - **The main board** switches only the board whose turn the journal says it is. It switches to a new
   image only after a passed trial, and once the boards confirmed so far have said that they run their
   new images. Once it has recorded a failed trial, it only switches boards back. Each recovery ends.
@@ -69,7 +76,7 @@ simulates the hardware.
   these limits:
   - It assumes the hardware in src/model.stet. There, flash changes only when it's written, a torn
     bit reads the same every time, and a slot keeps its image until it's written to.
-  - It assumes that the main board's table is the one in update.txt. The scheme doesn't carry it.
+  - It assumes that the main board keeps the table that it had when it accepted the update.
   - It starts once the new images are stored. Cuts while they're being copied are only tested.
   - It has its own copy of the loop in `updater.resume`, which is proved to do nothing but load the
     journal and take one action after another. A test compares the two.

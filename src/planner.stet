@@ -72,7 +72,7 @@ fn sequence_at(rank: Int) -> Order {
   [Board.all[rank / 64], Board.all[rank / 16 % 4], Board.all[rank / 4 % 4], Board.all[rank % 4]]
 }
 
-fn check_order(order: Order, change: Change, table: Table) -> Bool {
+pub fn check_order(order: Order, change: Change, table: Table) -> Bool {
   claim result == is_safe(order, change, table)
 
   if not Board.all.all(board => order.has(board)) { return false }
@@ -128,4 +128,24 @@ pub fn make_scheme(order: Order, running: Combination, images: [Image?; board_co
   }
 
   Scheme { steps }
+}
+
+// Returns the order and the change that a scheme carries out.
+pub fn plan_of(planned: Scheme) -> (Order, Change) {
+  claim carries_out(planned, result.0, result.1)
+  claim every order: Order {
+    every change: Change {
+      if carries_out(planned, order, change) { result == (order, change) }
+    }
+  }
+
+  var order = [Board.motor; board_count]
+  var running = [planned.steps[0].old_version; board_count], target = running
+  for at, step in planned.steps {
+    order[at] = step.board
+    running[Int(step.board)] = step.old_version
+    target[Int(step.board)] = step.final_version()
+  }
+
+  (order, Change { running, target })
 }

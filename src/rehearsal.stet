@@ -92,7 +92,8 @@ pub fn tally(scenarios: [Scenario]) -> Tally {
 // A mix, so that boards switch in both directions.
 const old_slots: [Slot; board_count] = [:a, :b, :a, :b]
 
-// `change` and `table` are what the result is judged by. They don't come from the scheme.
+// `change` and `table` are what the result is judged by. They don't come from the scheme. The main
+// board has this table too, both for staging and for the Start button.
 type Rig { machine: Machine, change: Change, table: Table }
 
 spec fn every_waking_was_safe() -> Bool {
@@ -100,7 +101,8 @@ spec fn every_waking_was_safe() -> Bool {
 }
 
 // Returns a scenario in which every trial passes, and then one for each flaw in each new image.
-// `contents` has the new images, in the order of `Board.all`.
+// `contents` has the new images, in the order of `Board.all`. It panics if staging refuses the
+// scheme.
 pub fn rehearse(
   scheme: Scheme,
   contents: [List<u8>; board_count],
@@ -122,26 +124,44 @@ pub fn rehearse(
   // An update that nothing disturbs is safe only if it goes through.
   claim every scenario in result { scenario.fault is not none or scenario.uncut is not :all_old }
 
+  // The main board has this one table.
+  claim before staging.begin(_, _, held) { identical(held, table) }
+  claim before wash.press_start(held) { identical(held, table) }
+
   var rig = Rig.used(scheme, contents, change, table)
   start = rig.machine.checkpoint()
   rig.stage(scheme, contents)
   staging_log = rig.machine.take_log()
   rig.machine.go_back(start)
-  var scenarios = List<Scenario>(), cuts = rig.cut_everywhere(staging_log, cuts_in_a_row)
+  staging_cuts = rig.cut_everywhere(staging_log, cuts_in_a_row)
   rig.machine.forget_history()
+  rig.run_scenarios(scheme, staging_cuts, cuts_in_a_row)
+}
+
+// Runs each scenario on a machine that has been staged.
+fn Rig.run_scenarios(
+  edit self,
+  scheme: Scheme,
+  take staging_cuts: List<Cut>,
+  cuts_in_a_row: Int,
+) -> List<Scenario> {
+  claim if went_well(result) { are_safe(old staging_cuts) and every_waking_was_safe() }
 
   // A cut in staging never leads to a trial, so only the first scenario has those.
-  staged = rig.machine.checkpoint()
+  var scenarios = List<Scenario>(), cuts = staging_cuts
+  staged = @machine.checkpoint()
   for at, fault in faults(scheme) {
     invariant at == 0 or cuts.is_empty()
-    invariant if went_well(scenarios) and are_safe(cuts) { every_waking_was_safe() }
+    invariant if went_well(scenarios) and are_safe(cuts) {
+      are_safe(old staging_cuts) and every_waking_was_safe()
+    }
 
-    rig.machine.fault = fault
-    uncut = rig.run_uncut()
-    log = rig.machine.take_log()
-    rig.machine.go_back(staged)
-    cuts.append(rig.cut_everywhere(log, cuts_in_a_row))
-    rig.machine.go_back(staged)
+    @machine.fault = fault
+    uncut = @run_uncut()
+    log = @machine.take_log()
+    @machine.go_back(staged)
+    cuts.append(@cut_everywhere(log, cuts_in_a_row))
+    @machine.go_back(staged)
     scenarios.push(Scenario { fault, uncut, cuts: replace(edit cuts, []) })
   }
 

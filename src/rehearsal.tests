@@ -27,8 +27,17 @@ test "the only safe order survives any two cuts, with or without a failed trial"
   expect scenarios[0].cuts.any(cut => cut.further.all_old > 0)
 }
 
+// Staging would refuse an unsafe order, so the table is swapped for one that forbids it afterward.
+fn rehearse_unsafe_order(cuts_in_a_row: Int) -> List<Scenario> {
+  var rig = sample_rig()
+  rig.stage(samples.scheme_from(1), samples.contents(1))
+  rig.machine.forget_history()
+  rig.table = table_for([:radio, :motor, :display, :heater])
+  rig.run_scenarios(samples.scheme_from(1), [], cuts_in_a_row)
+}
+
 test "an unsafe order is caught" {
-  scenarios = rehearse_sample(table_for([:radio, :motor, :display, :heater]), 1)
+  scenarios = rehearse_unsafe_order(1)
   expect scenarios[0].uncut == :all_new and tally(scenarios).unsafe > 0
   for cut in scenarios[0].cuts {
     is_bad = cut.outcome.woke is some(woke) and woke.map(version => version.major) == [1, 2, 1, 2]
@@ -143,7 +152,7 @@ test "an unsafe run is counted, whether it had no cut, one or more" {
 }
 
 test "an unsafe combination that only a second cut reaches is caught" {
-  scenarios = rehearse_sample(table_for([:radio, :motor, :display, :heater]), 2)
+  scenarios = rehearse_unsafe_order(2)
   first = scenarios[0].cuts.first_where(cut => cut.during is not none) else panic("it was staged")
   expect first.outcome.ending == :all_new
 

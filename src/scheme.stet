@@ -21,6 +21,9 @@ const step_size = 1 + image.version_size + image.encoded_size
 const checksum_at = 4 + board_count * step_size
 pub const encoded_size = checksum_at + 4
 
+// What the board runs once the update is complete.
+pub fn Step.final_version(self) -> Version { @new?.version else @old_version }
+
 pub fn gives_each_board_a_step(steps: [Step; board_count]) -> Bool {
   Board.all.all(board => steps.any(step => step.board == board))
 }

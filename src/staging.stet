@@ -18,6 +18,7 @@ pub type Refusal =
   | boards_disagree       // The journal says that an update has ended, and a board says otherwise.
   | wrong_version(Board)  // It isn't running what the plan was made for.
   | wrong_image(Board)    // Its image isn't the one that the scheme describes.
+  | outdated_table        // The main board wouldn't wash at some point in this update.
   | not_stored(Board)     // Its image didn't read back from the spare slot.
 
 // There's no journal, or it has a finished update and the boards have borne that out.
@@ -45,9 +46,9 @@ spec fn allows_washing_throughout(table: Table, scheme: Scheme) -> Bool {
   }
 }
 
-// `contents` has the new images, in the order of `Board.all`. `_table` is the one that the Start
+// `contents` has the new images, in the order of `Board.all`. `table` is the one that the Start
 // button uses.
-pub fn begin(scheme: Scheme, contents: [List<u8>; board_count], _table: Table) fails Refusal {
+pub fn begin(scheme: Scheme, contents: [List<u8>; board_count], table: Table) fails Refusal {
   // Staging switches nothing, and never writes to the slot that a board is running from.
   claim Boards.select never called and Boards.trial_boot never called
   claim before Boards.erase(board, slot, _) {
@@ -65,9 +66,10 @@ pub fn begin(scheme: Scheme, contents: [List<u8>; board_count], _table: Table) f
   claim before JournalFlash.write(_) { found_no_open_update() }
 
   // Nothing is written for an update that the machine's own table would stop it washing on.
-  claim before Boards.erase(_, _, _) { allows_washing_throughout(_table, scheme) }
-  claim before Boards.program(_, _, _, _) { allows_washing_throughout(_table, scheme) }
-  claim before JournalFlash.write(_) { allows_washing_throughout(_table, scheme) }
+  claim before Boards.erase(_, _, _) { allows_washing_throughout(table, scheme) }
+  claim before Boards.program(_, _, _, _) { allows_washing_throughout(table, scheme) }
+  claim before JournalFlash.write(_) { allows_washing_throughout(table, scheme) }
+  claim if fails :outdated_table { not allows_washing_throughout(table, scheme) }
 
   // The journal is opened only with the slots that the boards are running the old versions from,
   // and once each new image has read back from the other. power_cuts.stet starts from that.
@@ -99,6 +101,9 @@ pub fn begin(scheme: Scheme, contents: [List<u8>; board_count], _table: Table) f
 
     old_slots[at] = running.slot
   }
+
+  (order, change) = planner.plan_of(scheme)
+  if not planner.check_order(order, change, table) { fail :outdated_table }
 
   for at, step in scheme.steps {
     new = step.new else continue

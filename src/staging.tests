@@ -1,3 +1,4 @@
+import ./compatibility { Side }
 import ./journal { JournalFlash }
 import ./machine { Machine }
 import ./progress
@@ -98,8 +99,40 @@ test "an update is refused if any board didn't boot" {
 test "a machine whose table lacks the new versions still washes after it's offered them" {
   var machine = samples.new_machine()
   table = samples.table_of(samples.versions(1)[0])
-  samples.begin(edit machine, samples.scheme_from(1), 1, table) catch _ {}
+  expect samples.begin(edit machine, samples.scheme_from(1), 1, table) fails :outdated_table
   samples.resume(edit machine)
   with Boards, Drum = edit machine { expect wash.press_start(table) }
   expect machine.take_log().is_empty()
+}
+
+// Allows every pair of the sample update's versions but one.
+fn table_without(first: Side, second: Side) -> Table {
+  sides = Board.all.flat_map(board => [side(board, 1), side(board, 2)])
+  var table = Table.new()
+  for a in sides {
+    for b in sides {
+      if (a, b) != (first, second) and (b, a) != (first, second) { table.allow(a, b) }
+    }
+  }
+
+  table
+}
+
+fn side(board: Board, major: u16) -> Side { Side { board, version: samples.versions(major)[0] } }
+
+test "an update is refused exactly when the table lacks a pair that it starts on or reaches" {
+  (radio, motor, motor_stays) = (each(1, 2), each(1, 2), each(false, true))
+  scheme = samples.scheme_from(1, stays: if motor_stays { [:motor] } else { [] })
+  table = table_without(side(:radio, u16(radio)), side(:motor, u16(motor)))
+  var machine = samples.new_machine()
+
+  // Radio switches first, so its old version never meets the new motor.
+  if motor == 1 or (radio == 2 and not motor_stays) {
+    expect samples.begin(edit machine, scheme, 1, table) fails :outdated_table
+    expect machine.take_log().is_empty()
+  } else {
+    samples.begin(edit machine, scheme, 1, table)
+    samples.resume(edit machine)
+    with Boards, Drum = edit machine { expect wash.press_start(table) }
+  }
 }
