@@ -179,3 +179,32 @@ test "whatever the marks and the spare slots hold, the boards stay on the safe o
 fn spare_slot(machine: Machine, board: Board) -> Slot {
   bootloader.selected(machine.cells(:selector(board))).other()
 }
+
+// Puts other firmware in the slot that a board boots, as if it had been replaced.
+fn replace_board(edit machine: Machine, board: Board, major: u16) {
+  samples.install(edit machine, board, spare_slot(machine, board).other(), major)
+  _ = machine.take_log()
+}
+
+test "an update waits while a board runs a version that the scheme doesn't name" {
+  heater_stays = each(true, false)
+  var machine = staged(stays: if heater_stays { [:heater] } else { [] })
+  replace_board(edit machine, :heater, 7)
+  expect samples.resume(edit machine) fails _
+  expect machine.take_log().is_empty()
+
+  replace_board(edit machine, :heater, 1)
+  samples.resume(edit machine)
+  expect wake_in_order(edit machine) == [2, 2, 2, if heater_stays { 1 } else { 2 }]
+}
+
+test "the old images are kept while a board with no new image is silent" {
+  var machine = staged(stays: [:heater])
+  with Boards = edit machine { Boards.erase(:heater, :b, 0) }
+  expect samples.resume(edit machine) fails :boards_disagree
+  expect count_old_images(edit machine) == 3
+
+  replace_board(edit machine, :heater, 1)
+  samples.resume(edit machine)
+  expect wake_in_order(edit machine) == [2, 2, 2, 1] and count_old_images(edit machine) == 1
+}
