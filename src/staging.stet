@@ -65,6 +65,15 @@ pub fn begin(scheme: Scheme, contents: [List<u8>; board_count], table: Table) fa
   claim before Boards.program(_, _, _, _) { found_no_open_update() }
   claim before JournalFlash.write(_) { found_no_open_update() }
 
+  // Nothing is erased while a board is silent, or on a version that the scheme wasn't made for.
+  claim before Boards.erase(_, _, _) {
+    every step in scheme.steps {
+      any Boards.running(asked) returned answer {
+        asked == step.board and answer?.image.version == step.old_version
+      }
+    }
+  }
+
   // Nothing is written for an update that the machine's own table would stop it washing on.
   claim before Boards.erase(_, _, _) { allows_washing_throughout(table, scheme) }
   claim before Boards.program(_, _, _, _) { allows_washing_throughout(table, scheme) }

@@ -5,6 +5,7 @@ import ./bus { Boards, Running }
 import ./journal { Journal, JournalFlash }
 import ./recovery { step_in_doubt }
 import ./roll_call
+import ./scheme { Scheme }
 
 // None comes from a power cut or a failed trial alone. The main board leaves everything as it is.
 pub type Halt =
@@ -48,12 +49,40 @@ pub fn resume() {
   }
 }
 
+// Every board has been asked, and is silent or on a version that the scheme names for it.
+spec fn heard_no_unplanned_version(planned: Scheme) -> Bool {
+  every step in planned.steps {
+    any Boards.running(asked) returned answer {
+      asked == step.board
+        and if answer is some(running) {
+          running.image.version == step.old_version or running.image.version == step.new?.version
+        }
+    }
+  }
+}
+
+// Every board, updated or not, has answered with the version that the scheme ends on.
+spec fn heard_every_final_version(planned: Scheme) -> Bool {
+  every step in planned.steps {
+    any Boards.running(asked) returned answer {
+      asked == step.board and answer?.image.version == (step.new?.version else step.old_version)
+    }
+  }
+}
+
 // Takes the next action, and marks it in the journal. It's safe to repeat one that was cut short.
 pub fn act(edit open: Journal) {
   spec turn = step_in_doubt((old open).progress)
   spec steps = (old open).scheme.steps
   spec old_slots = (old open).old_slots
   spec is_retreating = (old open).progress.is_retreating
+
+  // Nothing is tried, switched, marked or erased while a board runs an unplanned version, and
+  // nothing is erased while one is silent.
+  claim before Boards.trial_boot(_, _) { heard_no_unplanned_version((old open).scheme) }
+  claim before Boards.select(_, _) { heard_no_unplanned_version((old open).scheme) }
+  claim before JournalFlash.write(_) { heard_no_unplanned_version((old open).scheme) }
+  claim before Boards.erase(_, _, _) { heard_every_final_version((old open).scheme) }
 
   // Only the board in doubt is switched: to its old slot in a retreat, and otherwise to the new
   // image once that has passed its trial.
