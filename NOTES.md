@@ -5,8 +5,6 @@
   the real board passes the rehearsal. update.txt could give each board's slot size.
 - **Should a confirmed board that dies before the others have confirmed start a retreat?** Here the
   update halts, and the machine doesn't wash, though the old images would bring it back.
-- **Should a board that's replaced during an update stop it?** Here it doesn't, if that board has no
-  new image. The old images are then erased even if the fitted version can't talk to the new ones.
 
 ## Rules that must always hold
 1. My machine never starts a wash with an incompatible pair of boards.
@@ -17,6 +15,7 @@
 5. I'm told that there's no safe order exactly when there's none, and then nothing is changed.
 6. A wrong mark or a damaged spare slot may stop an update, but never breaks a working machine.
 7. My machine never accepts an update that its own table would stop it washing on.
+8. No old image is erased while any board is silent or on an unplanned version.
 
 ## Other rules
 - The main board is a fifth board, which keeps the journal and the table, and isn't updated itself.
@@ -34,7 +33,10 @@
 - If the journal is damaged, or a board isn't on the image that its marks say it confirmed, the main
   board leaves the update as it is, and refuses another until the machine is serviced. The Start
   button still goes by the running versions.
-- A retreat that has begun doesn't ask the confirmed boards, since it may revive one.
+- A retreat that has begun doesn't need the confirmed boards to answer, since it may revive one.
+- A silent board that has no new image doesn't stop the others switching. The update then stays open,
+  with the old images kept, until it answers.
+- The boards are asked before each step, and not again between a trial boot and its confirmation.
 - A board is switched back only if its old slot still holds its old version, and every board after it
   runs its own. Otherwise the retreat stops there, and is tried again at the next power-up.
 - A spare slot that no longer holds the scheme's image isn't booted, and counts as a failed trial.

@@ -43,7 +43,11 @@ and the one after each switch. The rehearsed main board has the table in update.
 3. Each board in turn has a trial boot, and is switched for good and confirmed if that passes.
 4. If a trial fails, or is cut short twice, the boards are switched back in reverse order. That
    stops short if an old image is gone, or if the boards contradict the journal.
-5. Once every board has confirmed, the old images are erased.
+5. Once every board has confirmed, the old images are erased. Before each one, all four boards have
+   to answer with the versions that the scheme ends on.
+
+While any board answers with a version that the scheme doesn't name for it, as a replaced board may,
+nothing is tried, switched, erased or marked. The update goes on at a power-up when that's no longer so.
 
 Each step is recorded by a one-byte mark. The formats are at the top of src/scheme.stet,
 src/journal.stet, src/progress.stet and src/bootloader.stet. The main board's code is
@@ -64,10 +68,14 @@ simulates the hardware.
 - **The main board** switches only the board whose turn the journal says it is. It switches to a new
   image only after a passed trial, and once the boards confirmed so far have said that they run their
   new images. Once it has recorded a failed trial, it only switches boards back. Each recovery ends.
-- **An old image** is erased by the updater only when the journal has every board confirmed, and every
-  updated board has just said that it runs its new image. Staging writes only to the other slot from
-  the one that a board said it was running. It writes nothing if it finds an unfinished update, a
-  damaged journal, or a finished one that the updated boards contradict.
+- **A replaced board.** A step tries, switches or marks nothing until every board has been asked, and
+  was silent or gave a version that the scheme names for it. That the update goes on once an
+  unplanned version has gone is only tested.
+- **An old image** is erased by the updater only when the journal has every board confirmed, every
+  updated board has just said that it runs its new image, and every other its old version. Staging
+  erases nothing until all four have answered with the versions that the scheme starts on, and writes
+  only to the other slot from the one that a board said it was running. It writes nothing if it finds
+  an unfinished update, a damaged journal, or a finished one that the updated boards contradict.
 - **Power cuts.** Opening the journal takes effect whole or not at all. From then on, however often the
   power fails and whichever bits tear, every board wakes up and they can all talk, and no old image is
   gone until every updated board has passed its trial and switched. Once the power stays on, they end

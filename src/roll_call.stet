@@ -3,6 +3,26 @@
 import ./bus { Boards, Running }
 import ./journal { Journal }
 import ./progress { StepIndex }
+import ./scheme { Scheme }
+
+// Whether a board answers with a version that the scheme doesn't name for it.
+pub fn any_runs_unplanned_version(planned: Scheme) -> Bool {
+  for step in planned.steps {
+    version = Boards.running(step.board)?.image.version else continue
+    if version != step.old_version and version != step.final_version() { return true }
+  }
+
+  false
+}
+
+// Whether every board, updated or not, answers with the version that the scheme ends on.
+pub fn all_run_final_versions(planned: Scheme) -> Bool {
+  for step in planned.steps {
+    if Boards.running(step.board)?.image.version != step.final_version() { return false }
+  }
+
+  true
+}
 
 // Whether each board that the journal has confirmed is running its new image.
 pub fn confirmed_run_new_images(open: Journal) -> Bool {

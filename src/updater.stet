@@ -10,8 +10,9 @@ import ./scheme { Scheme }
 // None comes from a power cut or a failed trial alone. The main board leaves everything as it is.
 pub type Halt =
   | damaged_journal
-  | boards_disagree  // The journal says that a board is on one image, and it isn't.
-  | old_image_lost   // A retreat has nothing to switch a board back to.
+  | boards_disagree    // The journal says that a board is on one image, and it isn't.
+  | old_image_lost     // A retreat has nothing to switch a board back to.
+  | unplanned_version  // A board answers with a version that the scheme doesn't name for it.
 
 pub fn resume() {
   // It takes one action after another, from the journal as it's found, until that has finished.
@@ -132,6 +133,8 @@ pub fn act(edit open: Journal) {
   claim Boards.program never called
   claim open.scheme.steps == steps and open.old_slots == old_slots
 
+  if roll_call.any_runs_unplanned_version(open.scheme) { fail Halt.unplanned_version }
+
   match open.progress.next_action() {
     :try_new(at) => {
       if not roll_call.confirmed_run_new_images(open) { fail Halt.boards_disagree }
@@ -161,6 +164,7 @@ pub fn act(edit open: Journal) {
     }
     :erase_old(at) => {
       if not roll_call.confirmed_run_new_images(open) { fail Halt.boards_disagree }
+      if not roll_call.all_run_final_versions(open.scheme) { fail Halt.boards_disagree }
 
       // Without its first sector the image can't boot. The next update erases the rest.
       step = open.scheme.steps[at]

@@ -1,7 +1,7 @@
 import ./boards { Board }
 import ./bootloader { Slot }
 import ./bus { PowerCut }
-import ./machine { Fault, Machine }
+import ./machine { Event, Fault, Machine }
 import ./progress { Mark, Progress }
 import ./samples
 
@@ -190,7 +190,7 @@ test "an update waits while a board runs a version that the scheme doesn't name"
   heater_stays = each(true, false)
   var machine = staged(stays: if heater_stays { [:heater] } else { [] })
   replace_board(edit machine, :heater, 7)
-  expect samples.resume(edit machine) fails _
+  expect samples.resume(edit machine) fails :unplanned_version
   expect machine.take_log().is_empty()
 
   replace_board(edit machine, :heater, 1)
@@ -207,4 +207,34 @@ test "the old images are kept while a board with no new image is silent" {
   replace_board(edit machine, :heater, 1)
   samples.resume(edit machine)
   expect wake_in_order(edit machine) == [2, 2, 2, 1] and count_old_images(edit machine) == 1
+}
+
+// Returns what the main board would go on to do, through any cuts that an image causes.
+fn events_ahead(take machine: Machine) -> List<Event> {
+  for _ in 0..=progress.max_tries {
+    samples.resume(edit machine) catch PowerCut(_) {}
+    machine.power_cycle()
+  }
+
+  machine.take_log()
+}
+
+test "an unplanned version stops an update or a retreat at any point" {
+  var machine = staged(stays: [:display])
+  faults: List<Fault?> = [
+    none,
+    Fault { board: :heater, flaw: :fails_self_test },
+    Fault { board: :heater, flaw: :trips_power },
+  ]
+  machine.fault = faults[each(0..3)]
+  board = each(Board.all)
+  for event in events_ahead(machine) {
+    var changed = copy machine
+    replace_board(edit changed, board, 7)
+    expect samples.resume(edit changed) fails :unplanned_version
+    expect changed.take_log().is_empty()
+
+    machine.replay(event)
+    machine.power_cycle()
+  }
 }
