@@ -200,7 +200,7 @@ test "an update waits while a board runs a version that the scheme doesn't name"
 
 test "the old images are kept while a board with no new image is silent" {
   var machine = staged(stays: [:heater])
-  with Boards = edit machine { Boards.erase(:heater, :b, 0) }
+  silence(edit machine, :heater)
   expect samples.resume(edit machine) fails :boards_disagree
   expect count_old_images(edit machine) == 3
 
@@ -237,4 +237,21 @@ test "an unplanned version stops an update or a retreat at any point" {
     machine.replay(event)
     machine.power_cycle()
   }
+}
+
+// Damages the image that a board boots.
+fn silence(edit machine: Machine, board: Board) {
+  machine.replay(:write(:slot(board, spare_slot(machine, board).other()), :erase(0)))
+}
+
+test "a confirmed board that stops answering starts a retreat" {
+  var machine = confirmed(2)
+  silence(edit machine, :radio)
+  samples.resume(edit machine)
+  expect switches(edit machine) == [:display, :radio]
+  expect samples.wake(edit machine) == samples.versions(1)
+
+  samples.begin(edit machine, samples.scheme_from(1), 1)
+  samples.resume(edit machine)
+  expect samples.wake(edit machine) == samples.versions(2)
 }
