@@ -255,3 +255,42 @@ test "a confirmed board that stops answering starts a retreat" {
   samples.resume(edit machine)
   expect samples.wake(edit machine) == samples.versions(2)
 }
+
+fn progress_of(edit machine: Machine) -> Progress {
+  found = with JournalFlash = edit machine { journal.load() }
+  :journal(open) = found else panic("it was staged")
+  open.progress
+}
+
+// The machine ends on its old versions, even if the power fails before any event on the way.
+fn expect_full_retreat(take machine: Machine) {
+  log = events_ahead(machine)
+  expect not log.is_empty()
+  for event in log {
+    cut = machine.checkpoint()
+    machine.power_cycle()
+    samples.resume(edit machine)
+    expect samples.wake(edit machine) == samples.versions(1)
+    expect progress_of(edit machine).next_action() is :finished
+    machine.go_back(cut)
+    machine.replay(event)
+  }
+}
+
+test "whichever confirmed boards die before the last confirmation, the old images bring them back" {
+  var machine = staged(stays: if each(false, true) { [each(Board.all)] } else { [] })
+  dies = [each(false, true), each(false, true), each(false, true)]
+  for event in events_ahead(machine) {
+    machine.replay(event)
+    count = progress_of(edit machine).confirmed
+    if count == board_count { break }
+
+    majors = wake_in_order(edit machine) else panic("nothing has died yet")
+    var damaged = copy machine
+    for at, board in samples.order[..count] {
+      if dies[at] and majors[at] == 2 { silence(edit damaged, board) }
+    }
+
+    if samples.wake(edit damaged) is none { expect_full_retreat(damaged) }
+  }
+}
