@@ -3,8 +3,6 @@
 ## Open questions about the spec
 - **How large are the slots?** Here each is made to fit its image, so an image that's too large for
   the real board passes the rehearsal. update.txt could give each board's slot size.
-- **Should a confirmed board that dies before the others have confirmed start a retreat?** Here the
-  update halts, and the machine doesn't wash, though the old images would bring it back.
 
 ## Rules that must always hold
 1. My machine never starts a wash with an incompatible pair of boards.
@@ -30,10 +28,11 @@
   isn't running the version that the scheme was made for.
 - A journal is damaged if its marks are impossible, or if its scheme is neither readable nor blank
   and its marks show an update under way. A wholly blank scheme is no journal, whatever the marks.
-- If the journal is damaged, or a board isn't on the image that its marks say it confirmed, the main
+- If the journal is damaged, or a confirmed board answers from anything but its new image, the main
   board leaves the update as it is, and refuses another until the machine is serviced. The Start
   button still goes by the running versions.
 - A retreat that has begun doesn't need the confirmed boards to answer, since it may revive one.
+  After two trials that were cut short, it begins even if a confirmed board contradicts the journal.
 - A silent board that has no new image doesn't stop the others switching. The update then stays open,
   with the old images kept, until it answers.
 - The boards are asked before each step, and not again between a trial boot and its confirmation.

@@ -71,6 +71,7 @@ pub fn scheme_text(planned: Scheme) -> Text {
   text.add(
     "  The main board retreats if a trial fails, or is cut short {progress.max_tries} times.\n"
   )
+  text.add("  It also retreats if a confirmed board stops answering.\n")
   text
 }
 

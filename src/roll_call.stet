@@ -24,26 +24,49 @@ pub fn all_run_final_versions(planned: Scheme) -> Bool {
   true
 }
 
-// Whether each board that the journal has confirmed is running its new image.
-pub fn confirmed_run_new_images(open: Journal) -> Bool {
-  claim if result {
+// How the boards that have confirmed a new image answer.
+pub type Answers =
+  | all_new       // Each is running its new image.
+  | some_silent   // Some don't answer, and the rest are running their new images.
+  | contradicted  // At least one is running something else.
+
+pub fn ask_confirmed(open: Journal) -> Answers {
+  claim if result is not :contradicted {
     every at, step in open.scheme.steps {
       if at < open.progress.confirmed and step.new is some(new) {
         any Boards.running(asked) returned answer {
-          asked == step.board and answer == Running { slot: open.old_slots[at].other(), image: new }
+          asked == step.board
+            and (answer == Running { slot: open.old_slots[at].other(), image: new }
+              or (answer is none and result is :some_silent))
         }
       }
     }
   }
 
-  for at, step in open.scheme.steps[..open.progress.confirmed] {
-    new = step.new else continue
-    if Boards.running(step.board) != (Running { slot: open.old_slots[at].other(), image: new }) {
-      return false
+  claim if result is not :all_new {
+    any at, step in open.scheme.steps {
+      at < open.progress.confirmed
+        and step.new is some(new)
+        and any Boards.running(asked) returned answer {
+          asked == step.board
+            and answer != Running { slot: open.old_slots[at].other(), image: new }
+            and (answer is none) == (result is :some_silent)
+        }
     }
   }
 
-  true
+  var answers = Answers.all_new
+  for at, step in open.scheme.steps[..open.progress.confirmed] {
+    new = step.new else continue
+    answer = Boards.running(step.board)
+    if answer is none {
+      answers = :some_silent
+    } else if answer != (Running { slot: open.old_slots[at].other(), image: new }) {
+      return :contradicted
+    }
+  }
+
+  answers
 }
 
 // Whether each board that comes after this step is running its old version.

@@ -30,8 +30,7 @@ spec fn found_no_open_update() -> Bool {
       and if ended.progress.is_retreating {
         roll_call.all_run_old_slots(ended) returned true
       } else {
-        ended.progress.confirmed == board_count
-          and roll_call.confirmed_run_new_images(ended) returned true
+        ended.progress.confirmed == board_count and roll_call.ask_confirmed(ended) returned :all_new
       }
   }
 }
@@ -133,7 +132,7 @@ fn refuse_if_update_is_open() fails Refusal {
       boards_agree = if found.progress.is_retreating {
         roll_call.all_run_old_slots(found)
       } else {
-        roll_call.confirmed_run_new_images(found)
+        roll_call.ask_confirmed(found) is :all_new
       }
 
       if not boards_agree { fail :boards_disagree }

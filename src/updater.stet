@@ -102,7 +102,7 @@ pub fn act(edit open: Journal) {
       and board == steps[turn].board
       and slot != old_slots[turn]
       and not is_retreating
-      and roll_call.confirmed_run_new_images(old open) returned true
+      and roll_call.ask_confirmed(old open) returned :all_new
   }
 
   // A board is marked as confirmed or restored only once it has been switched.
@@ -119,10 +119,19 @@ pub fn act(edit open: Journal) {
   // A failed trial turns the update around, and nothing turns it back.
   claim if is_retreating or Boards.trial_boot returned false { open.progress.is_retreating }
 
+  // So does a confirmed board that has gone silent, until the last step is confirmed. After that it
+  // halts the update, as one that contradicts the journal does.
+  claim if roll_call.ask_confirmed returned :some_silent {
+    if turn < board_count { succeeds and open.progress.is_retreating } else { fails }
+  }
+
+  claim if roll_call.ask_confirmed returned :contradicted { fails }
+  claim if fails Halt(_) { JournalFlash.write never called }
+
   // Only an old slot is erased, and only once every board has confirmed and runs its new image.
   claim before Boards.erase(board, slot, _) {
     turn == board_count
-      and roll_call.confirmed_run_new_images(old open) returned true
+      and roll_call.ask_confirmed(old open) returned :all_new
       and any at in 0..board_count { board == steps[at].board and slot == old_slots[at] }
   }
 
@@ -137,7 +146,15 @@ pub fn act(edit open: Journal) {
 
   match open.progress.next_action() {
     :try_new(at) => {
-      if not roll_call.confirmed_run_new_images(open) { fail Halt.boards_disagree }
+      match roll_call.ask_confirmed(open) {
+        :all_new => {}
+        :some_silent => {
+          journal.mark(edit open.progress, :retreating)
+          return
+        }
+        :contradicted => fail Halt.boards_disagree
+      }
+
       step = open.scheme.steps[at]
       if step.new is not none {
         journal.mark(edit open.progress, :trying)
@@ -163,7 +180,7 @@ pub fn act(edit open: Journal) {
       journal.mark(edit open.progress, :settled)
     }
     :erase_old(at) => {
-      if not roll_call.confirmed_run_new_images(open) { fail Halt.boards_disagree }
+      if roll_call.ask_confirmed(open) is not :all_new { fail Halt.boards_disagree }
       if not roll_call.all_run_final_versions(open.scheme) { fail Halt.boards_disagree }
 
       // Without its first sector the image can't boot. The next update erases the rest.

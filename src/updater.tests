@@ -294,3 +294,24 @@ test "whichever confirmed boards die before the last confirmation, the old image
     if samples.wake(edit damaged) is none { expect_full_retreat(damaged) }
   }
 }
+
+test "a board that dies after the last confirmation halts the update" {
+  var machine = confirmed(4)
+  silence(edit machine, each(Board.all))
+  expect samples.resume(edit machine) fails :boards_disagree
+  expect machine.take_log().is_empty()
+}
+
+test "a dead board starts no retreat while another contradicts the journal or the scheme" {
+  var machine = confirmed(2)
+  (dead, replaced) = each((Board.radio, Board.display), (Board.display, Board.radio))
+  silence(edit machine, dead)
+
+  replace_board(edit machine, replaced, 7)
+  expect samples.resume(edit machine) fails :unplanned_version
+  expect machine.take_log().is_empty()
+
+  replace_board(edit machine, replaced, 1)
+  expect samples.resume(edit machine) fails :boards_disagree
+  expect machine.take_log().is_empty()
+}

@@ -16,6 +16,7 @@ Boot journal scheme: 92 bytes, with 17 one-byte marks to record progress
   motor           try heater            restore heater, motor, display, radio
   heater          erase the old images  never
   The main board retreats if a trial fails, or is cut short 2 times.
+  It also retreats if a confirmed board stops answering.
 
 Power cuts when every trial passes, and the versions that wake up
      cuts  during               motor  display  heater  radio  main board  ends on  if cut again
