@@ -33,9 +33,23 @@ pub fn act(edit model: Model, edit open: Journal) {
   claim is_on_course(model, (old open).scheme)
   claim if model.power.is_on { model.is_awake() }
 
-  proof { cases open.progress.next_action() }
+  // This makes the proof several times quicker.
   proof { cases recovery.step_in_doubt(open.progress) }
-  with Boards, JournalFlash = edit model { updater.act(edit open) }
+
+  // The arms are alike so that each kind of action gets its own proof. `cases` is too slow here.
+  match open.progress.next_action() {
+    :try_new(_) => with Boards, JournalFlash = edit model { updater.act(edit open) }
+    :restore_old(_) => with Boards, JournalFlash = edit model { updater.act(edit open) }
+    :erase_old(_) => {
+      with Boards, JournalFlash = edit model { updater.act(edit open) }
+
+      // The slot that's erased isn't the one that its board boots.
+      prove every at, board in model.boards {
+        board.would_boot() == (old model).boards[at].would_boot()
+      }
+    }
+    :give_up | :finished => with Boards, JournalFlash = edit model { updater.act(edit open) }
+  }
 }
 
 pub proof fn boards_on_course_can_talk(

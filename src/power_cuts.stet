@@ -98,8 +98,19 @@ fn act(edit model: Model, edit open: Journal) {
     open.progress.marks_left() < (old open).progress.marks_left()
   }
 
-  proof { cases open.progress.next_action() }
-  with Boards, JournalFlash = edit model { updater.act(edit open) }
+  // Boards that are in step never make the updater wait for an unplanned version.
+  prove every step in open.scheme.steps {
+    version = model.boards[Int(step.board)].would_boot()
+    version == step.old_version or version == step.final_version()
+  }
+
+  // The arms are alike so that each kind of action gets its own proof. `cases` is too slow here.
+  match open.progress.next_action() {
+    :try_new(_) => with Boards, JournalFlash = edit model { updater.act(edit open) }
+    :restore_old(_) => with Boards, JournalFlash = edit model { updater.act(edit open) }
+    :erase_old(_) => with Boards, JournalFlash = edit model { updater.act(edit open) }
+    :give_up | :finished => with Boards, JournalFlash = edit model { updater.act(edit open) }
+  }
 }
 
 spec fn has_finished(model: Model) -> Bool {
