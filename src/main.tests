@@ -164,3 +164,19 @@ test "an unsafe rehearsal exits with 4, and saves nothing" with scenarios {
     expect read_file("scheme") is none
   })
 }
+
+// Gives the washer these slot lines, and a heater image of this size.
+fn write_heater(size: Size, slot_lines: Str) {
+  write_file("washer/update.txt", "{slot_lines}\n{washer}")
+  write_file("washer/heater.bin", "h".repeat(size))
+}
+
+test "an image that doesn't fit its slot is refused, with no report and nothing saved"
+    with scenarios {
+  with_tool(() => {
+    write_heater(3841, "slot heater 4096")
+    expect run_command("washer --out scheme")
+      == refusal("heater.bin needs 4097 bytes, but heater's slot has 4096")
+    expect read_file("scheme") == "earlier"
+  })
+}
