@@ -3,13 +3,24 @@
 //   board motor 1.4 -> 2.0 motor.bin   # runs 1.4, and gets 2.0 from this file
 //   board radio 3.1                    # stays as it is
 //   talk motor 2.0 radio 3.1           # * stands for any version
+//   slot motor 65536                   # each of its two slots has this many bytes
 import ./boards { Board, Combination, Version, board_count }
 import ./compatibility { Pair, Side, Table }
+import ./flash { sector_size }
+
+const max_slot_size = 4_294_967_296
+
+pub type SlotSize = Int where sector_size <= it <= max_slot_size and it % sector_size == 0
 
 pub data NewImage { version: Version, file: Text }
 
 // The arrays are in the order of `Board.all`.
-pub data Manifest { running: Combination, new: [NewImage?; board_count], table: Table }
+pub data Manifest {
+  running: Combination,
+  new: [NewImage?; board_count],
+  slot_sizes: [SlotSize?; board_count],
+  table: Table,
+}
 
 pub data Invalid { message: Text }
 
@@ -17,6 +28,7 @@ pub data Invalid { message: Text }
 type Draft {
   running: [Version?; board_count] = [none; board_count],
   new: [NewImage?; board_count] = [none, none, none, none],
+  slot_sizes: [SlotSize?; board_count] = [none; board_count],
   table: Table = Table.new(),
 }
 
@@ -35,6 +47,15 @@ spec fn names(words: [Str], pair: Pair) -> Bool {
   says_can_talk(words, pair) or says_can_talk(words, pair.reversed())
 }
 
+// If these are the words of a slot line, its board has the size that it gives.
+spec fn heeds(slot_sizes: [SlotSize?; board_count], words: [Str]) -> Bool {
+  if words is ["slot", name, bytes] {
+    Board.from_name(name) is some(board)
+      and slot_sizes[Int(board)] is some(size)
+      and bytes.parse_digits(10) == size
+  }
+}
+
 fn lines_of(text: Str) -> List<Str> { text.trim_prefix("\u{feff}").lines() }
 
 fn words_of(line: Str) -> List<Str> { line.cut('#').0.words().list() }
@@ -47,12 +68,19 @@ pub fn parse(text: Str) -> Manifest fails Invalid {
     }
   }
 
+  // No slot line is lost, or overridden by another.
+  claim if succeeds {
+    every line in lines_of(text) { heeds(result.slot_sizes, words_of(line)) }
+  }
+
   var draft = Draft {}
   lines = lines_of(text)
   for index, line in lines {
     invariant every pair: Pair {
       draft.table.allows(pair) == any earlier in lines[..index] { names(words_of(earlier), pair) }
     }
+
+    invariant every earlier in lines[..index] { heeds(draft.slot_sizes, words_of(earlier)) }
 
     draft.add(words_of(line)) catch e { fail Invalid { message: "line {index + 1}: {e.message}" } }
   }
@@ -63,7 +91,7 @@ pub fn parse(text: Str) -> Manifest fails Invalid {
   }
 
   if draft.new.all(image => image is none) { fail Invalid { message: "no board has a new image" } }
-  Manifest { running, new: draft.new, table: draft.table }
+  Manifest { running, new: draft.new, slot_sizes: draft.slot_sizes, table: draft.table }
 }
 
 fn Draft.add(edit self, words: [Str]) {
@@ -72,6 +100,9 @@ fn Draft.add(edit self, words: [Str]) {
       @table.allows(pair) == ((old @table).allows(pair) or names(words, pair))
     }
   }
+
+  claim if succeeds { heeds(@slot_sizes, words) }
+  claim every at, size in old @slot_sizes { size is none or @slot_sizes[at] == size }
 
   match words {
     [] => {}
@@ -87,7 +118,9 @@ fn Draft.add(edit self, words: [Str]) {
     ["talk", a, a_version, b, b_version] =>
       @add_talk(parse_side(a, a_version), parse_side(b, b_version))
     ["talk", ..] => fail Invalid { message: "expected talk NAME VERSION NAME VERSION" }
-    else => fail Invalid { message: "a line begins with board or talk" }
+    ["slot", name, bytes] => @add_slot(parse_board(name), parse_slot_size(bytes))
+    ["slot", ..] => fail Invalid { message: "expected slot NAME BYTES" }
+    else => fail Invalid { message: "a line begins with board, talk or slot" }
   }
 }
 
@@ -103,6 +136,11 @@ fn Draft.add_talk(edit self, a: Side, b: Side) {
   @table.allow(a, b)
 }
 
+fn Draft.add_slot(edit self, board: Board, size: SlotSize) {
+  if @slot_sizes[Int(board)] is not none { fail Invalid { message: "{board} has two slot lines" } }
+  @slot_sizes[Int(board)] = size
+}
+
 fn parse_board(name: Str) -> Board {
   Board.from_name(name)
     else fail Invalid { message: "{name} isn't motor, display, heater or radio" }
@@ -110,6 +148,18 @@ fn parse_board(name: Str) -> Board {
 
 fn parse_version(word: Str) -> Version {
   Version.parse(word) else fail Invalid { message: "{word} isn't a version such as 1.4 or 1.4.2" }
+}
+
+fn parse_slot_size(word: Str) -> SlotSize {
+  if not word.starts_with("0")
+      and word.parse_digits(10) is some(bytes)
+      and SlotSize.of(bytes) is some(size) {
+    return size
+  }
+
+  fail Invalid {
+    message: "{word} isn't a plain multiple of {sector_size} from {sector_size} to {max_slot_size}",
+  }
 }
 
 fn parse_side(name: Str, version: Str) -> Side {

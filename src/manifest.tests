@@ -39,7 +39,7 @@ fn complaint(text: Str) -> Text {
 }
 
 test "each mistake is named, with its line" {
-  expect complaint("\nwash") == "line 2: a line begins with board or talk"
+  expect complaint("\nwash") == "line 2: a line begins with board, talk or slot"
   expect complaint("board pump 1.0") == "line 1: pump isn't motor, display, heater or radio"
   expect complaint("board motor *") == "line 1: * isn't a version such as 1.4 or 1.4.2"
   expect complaint("board motor 1.0 -> 2.0")
@@ -56,4 +56,22 @@ test "a damaged manifest is read or refused, with no panic" (at: u8, noise: Text
   var text = "{boards_text}talk motor * radio 3.1"
   text.insert(Int(at) % text.size, noise)
   expect not complaint(text).is_empty()
+}
+
+test "a slot line may come anywhere, and for any board" {
+  manifest = parse("slot motor 4294967296\n{boards_text}slot radio 4096  # gets no new image")
+  expect manifest.slot_sizes == [4_294_967_296, none, none, 4096]
+}
+
+test "any other slot line is refused, with its line" {
+  expect complaint("slot heater 4096\n\nslot heater 4096") == "line 3: heater has two slot lines"
+  expect complaint("slot pump 4096") == "line 1: pump isn't motor, display, heater or radio"
+  for line in ["slot", "slot heater", "slot heater 4096 4096"] {
+    expect complaint(line) == "line 1: expected slot NAME BYTES"
+  }
+
+  for bytes in "0 2048 5000 04096 +4096 -4096 4_096 4096.0 0x1000 4K 4294971392 18446744073709555712".words() {
+    expect complaint("slot motor 8192\nslot heater {bytes}")
+      == "line 2: {bytes} isn't a plain multiple of 4096 from 4096 to 4294967296"
+  }
 }
