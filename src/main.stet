@@ -87,6 +87,13 @@ spec fn were_read(change: Change, table: Table) -> Bool {
     and change == Change { running: update.running, target: update.target() }
 }
 
+// Each image fits, with its header page, in any slot that update.txt gives for its board.
+spec fn fit_stated_slots(contents: [List<u8>; board_count]) -> Bool {
+  last manifest.parse returned update and every at, stated in update.slot_sizes {
+    if stated is some(slot_size) { contents[at].size + 256 <= slot_size }
+  }
+}
+
 fn run(options: Options) {
   // Nothing is saved unless there's a safe order, and its rehearsal went well.
   claim before io.save(_, _) { last planner.find_order returned some(_) }
@@ -109,6 +116,14 @@ fn run(options: Options) {
   claim before rehearsal.rehearse(_, _, change, table, cuts) {
     were_read(change, table) and cuts == options.cuts
   }
+
+  // An image that's too large for its slot is never planned for, reported on or rehearsed.
+  claim before planner.find_order(_, _) {
+    last read_images returned images and fit_stated_slots(images.contents)
+  }
+
+  claim before print(_) { planner.find_order called }
+  claim before rehearsal.rehearse(_, contents, _, _, _) { fit_stated_slots(contents) }
 
   // It exits with 1 only if there's no safe order, and with 0 only after a rehearsal that went
   // well.
