@@ -1,8 +1,7 @@
 # Notes
 
 ## Open questions about the spec
-- **How large are the slots?** Here each is made to fit its image, so an image that's too large for
-  the real board passes the rehearsal. update.txt could give each board's slot size.
+None.
 
 ## Rules that must always hold
 1. My machine never starts a wash with an incompatible pair of boards.
@@ -14,6 +13,7 @@
 6. A wrong mark or a damaged spare slot may stop an update, but never breaks a working machine.
 7. My machine never accepts an update that its own table would stop it washing on.
 8. No old image is erased while any board is silent or on an unplanned version.
+9. An image that doesn't fit its stated slot is never called safe.
 
 ## Other rules
 - The main board is a fifth board, which keeps the journal and the table, and isn't updated itself.

@@ -30,8 +30,14 @@ The folder has the new images and a file named update.txt, with a `board` line f
     board radio 3.1                    # stays as it is
     talk motor 2.0 radio 3.1           # these versions can talk, in both directions
     talk heater * radio *              # * stands for any version
+    slot motor 65536                   # each of its two slots has this many bytes
 
 Two versions can talk only if a `talk` line says so.
+
+Each board may have one `slot` line, anywhere in the file. The size is plain digits with no leading
+zero, and a multiple of 4096 from 4096 to 4294967296. An image needs its own size plus a 256-byte header
+page, and one that doesn't fit is bad input. **Without a `slot` line the size isn't checked,** so an
+image that's too large for the real board can be called safe.
 
 ## How an update goes
 **The table has to reach the machine first.** The scheme doesn't carry it. The main board refuses an
@@ -58,6 +64,8 @@ simulates the hardware.
 ## What's proved
 - **The table** allows a pair of versions exactly when a `talk` line names it, either way round.
   Splitting the file into lines and words, and reading a version number, are only tested.
+- **An image that doesn't fit** the size in its board's `slot` line gets no search, report or rehearsal,
+  so nothing is saved. The size check passes any image that fits. Its message is only tested.
 - **The drum** starts only when every board has answered, and the table lets each pair of their
   versions talk. It does start then.
 - **An order** that's found works at the start, at the end and after each switch. If none is found, no
@@ -105,7 +113,8 @@ simulates the hardware.
   refused. No bytes can crash the readers of a scheme, a slot, a selector or the marks.
 
 ## What's only tested
-- Reading the `board` lines and their images, and the messages for bad input.
+- Reading the `board` lines and their images, which `slot` lines are refused, and the messages for bad
+  input.
 - That a damaged scheme in the journal is noticed, which is tried with each single bit flipped. Two
   kinds of damage can't be told from a cut while the journal is opened, and count as no journal: a
   scheme and its seal wiped wholly blank, and a damaged one beside marks that are blank or finished.

@@ -5,10 +5,11 @@
 import cli
 import io
 import system
-import ./boards { board_count }
+import ./boards { Board, board_count }
+import ./bootloader
 import ./compatibility { Table }
 import ./image { Image }
-import ./manifest { Manifest }
+import ./manifest { Manifest, SlotSize }
 import ./planner { Change }
 import ./rehearsal { Scenario }
 import ./report
@@ -49,6 +50,27 @@ fn image_path(folder: Path, file: Str) -> Path {
   folder.inside(file) else fail bad_input("{manifest_name}: {file} isn't a name inside the folder")
 }
 
+fn refuse_if_too_large(file: Str, image_size: Int, board: Board, stated: SlotSize?) {
+  claim fails == (stated is some(slot_size) and image_size + 256 > slot_size)
+
+  slot_size = stated else return
+  needed = i128(image_size) + bootloader.image_start  // A sparse file can have any size.
+  if needed > slot_size {
+    fail bad_input("{file} needs {needed} bytes, but {board}'s slot has {slot_size}")
+  }
+}
+
+fn read_image(path: Path, file: Str, board: Board, stated: SlotSize?) -> List<u8> {
+  // The first check spares reading a huge file. The second goes by the bytes that would be staged.
+  if stated is not none and io.stat(path) is some(found) and found.kind is :file {
+    refuse_if_too_large(file, found.size, board, stated)
+  }
+
+  contents = io.read(path, max_bytes: image.max_size)
+  refuse_if_too_large(file, contents.size, board, stated)
+  contents
+}
+
 fn read_images(folder: Path, update: Manifest) -> Images {
   claim if succeeds {
     every at, new in update.new { result.described[at]?.version == new?.version }
@@ -58,7 +80,15 @@ fn read_images(folder: Path, update: Manifest) -> Images {
   for at, listed in update.new {
     new = listed else continue
     path = image_path(folder, new.file)
-    images.contents[at] = io.read(path, max_bytes: image.max_size) catch e { fail bad_input("{e}") }
+    images.contents[at] = read_image(
+      path,
+      new.file,
+      Board.all[at],
+      update.slot_sizes[at],
+    ) catch io.Error(e) {
+      fail bad_input("{e}")
+    }
+
     described =
       Image.describe(new.version, images.contents[at]) else fail bad_input("{new.file} is empty")
     images.described[at] = described

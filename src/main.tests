@@ -180,3 +180,97 @@ test "an image that doesn't fit its slot is refused, with no report and nothing 
     expect read_file("scheme") == "earlier"
   })
 }
+
+test "a slot that's large enough changes nothing in the report or the scheme" with scenarios {
+  with_tool(() => {
+    write_heater(3840, "")
+    unchecked = run_command("washer --cuts 1 --out unchecked")
+    expect unchecked.exit_code == 0
+    write_heater(3840, "slot heater 4096\nslot motor 4294967296")
+    expect run_command("washer --cuts 1 --out scheme") == unchecked
+    expect read_file_bytes("scheme") == read_file_bytes("unchecked")
+  })
+}
+
+test "a slot line limits only its own board, which needn't be updated" with scenarios {
+  with_tool(() => {
+    write_file("washer/update.txt", "{radio_only}\nslot heater 4096")
+    write_file("washer/radio.bin", "r".repeat(3841))
+    expect run_command("washer --cuts 1").exit_code == 0
+  })
+}
+
+test "the first image that doesn't fit is named, even if there's no safe order" with scenarios {
+  with_tool(() => {
+    deadlocked = washer.replace("talk motor 1.4 display 5.1", "")
+    write_file("washer/update.txt", "slot heater 4096\nslot motor 8192\n{deadlocked}")
+    write_file("washer/heater.bin", "h".repeat(3900))
+    write_file("washer/motor.bin", "m".repeat(7937))
+    expect run_command("washer") == refusal("motor.bin needs 8193 bytes, but motor's slot has 8192")
+  })
+}
+
+test "an image that just fills its slot gets the whole report" with scenarios {
+  with_tool(() => {
+    write_file("washer/heater.bin", "h".repeat(3840))
+    write_file(
+      "washer/update.txt",
+      """
+        board motor 1.4
+        board display 5.0
+        board heater 1.0 -> 1.1 heater.bin
+        board radio 3.1
+        slot heater 4096
+        talk motor * display *
+        talk motor * heater *
+        talk motor * radio *
+        talk display * heater *
+        talk display * radio *
+        talk heater * radio *
+        """,
+    )
+    stdout = """
+      Safe order
+        1. motor stays on 1.4
+        2. display stays on 5.0
+        3. heater 1.0 -> 1.1
+        4. radio stays on 3.1
+
+      Boot journal scheme: 92 bytes, with 17 one-byte marks to record progress
+        46424a3100010004000000000000000000000000000000000001050000000000
+        000000000000000000000000000002010000000000010001000000000f0000a0
+        aa6b0c03030001000000000000000000000000000000000082fa928e
+
+        last confirmed  to continue           to retreat
+        nothing         try heater            restore heater
+        heater          erase the old images  never
+        The main board retreats if a trial fails, or is cut short 2 times.
+        It also retreats if a confirmed board stops answering.
+
+      Power cuts when every trial passes, and the versions that wake up
+           cuts  during                motor  display  heater  radio  main board  ends on  if cut again
+           1-68  staging heater        1.4    5.0      1.0     3.1    is idle     all old  -
+          69-84  opening the journal   1.4    5.0      1.0     3.1    is idle     all old  -
+          85-88  passing over motor    1.4    5.0      1.0     3.1    continues   all new  -
+          89-92  passing over display  1.4    5.0      1.0     3.1    continues   all new  -
+         93-105  trying heater         1.4    5.0      1.0     3.1    continues   all new  -
+        106-109  trying heater         1.4    5.0      1.1     3.1    continues   all new  -
+        110-113  passing over radio    1.4    5.0      1.1     3.1    continues   all new  -
+        114-117  passing over motor    1.4    5.0      1.1     3.1    continues   all new  -
+        118-121  passing over display  1.4    5.0      1.1     3.1    continues   all new  -
+        122-129  erasing old heater    1.4    5.0      1.1     3.1    continues   all new  -
+            130  passing over radio    1.4    5.0      1.1     3.1    continues   all new  -
+        131-133  passing over radio    1.4    5.0      1.1     3.1    is idle     all new  -
+
+      Failed trial boots
+        failed trial boot           ends on  with power cuts too
+        heater fails its self-test  all old  29 old
+        heater trips the power      all old  34 old
+
+      With no cut and no failed trial, the boards end on all new.
+      Of 199 runs in all, 50 ended on the new images, 149 on the old, and 0 were unsafe.
+
+      """
+    expect run_command("washer --cuts 1") == CommandResult { exit_code: 0, stdout }
+  })
+}

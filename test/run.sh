@@ -23,3 +23,16 @@ for board in motor display heater radio; do
 done
 "$PROGRAM" large > out
 grep -q 'Of 1,139,577 runs in all, .* and 0 were unsafe' out
+
+# The largest slots change nothing, and an image that's larger still is refused without being read.
+for board in motor display heater radio; do
+  echo "slot $board 4294967296" >> large/update.txt
+done
+"$PROGRAM" large | diff out -
+
+truncate -s 4294967296 large/heater.bin
+code=0
+"$PROGRAM" large > out 2> err || code=$?
+test "$code" -eq 2
+test ! -s out
+grep -q "heater.bin needs 4294967552 bytes, but heater's slot has 4294967296" err
