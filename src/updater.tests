@@ -1,6 +1,8 @@
 import ./boards { Board }
 import ./bootloader { Slot }
 import ./bus { PowerCut }
+import ./flash { Write }
+import ./image { Image }
 import ./machine { Event, Fault, Machine }
 import ./progress { Mark, Progress }
 import ./samples
@@ -314,4 +316,57 @@ test "a dead board starts no retreat while another contradicts the journal or th
   replace_board(edit machine, replaced, 1)
   expect samples.resume(edit machine) fails :boards_disagree
   expect machine.take_log().is_empty()
+}
+
+// A machine whose radio goes silent, or comes up on another version, during a trial boot.
+type FickleRadio { machine: Machine, major: u16? }
+
+FickleRadio is Boards {
+  fn running(self, board: Board) -> Running? {
+    with Boards = copy @machine { Boards.running(board) }
+  }
+
+  fn inspect(self, board: Board, slot: Slot) -> Image? {
+    with Boards = copy @machine { Boards.inspect(board, slot) }
+  }
+
+  fn select(edit self, board: Board, slot: Slot) {
+    with Boards = edit @machine { Boards.select(board, slot) }
+  }
+
+  fn erase(edit self, board: Board, slot: Slot, sector: Size) {
+    with Boards = edit @machine { Boards.erase(board, slot, sector) }
+  }
+
+  fn program(edit self, board: Board, slot: Slot, at: Size, bytes: [u8]) {
+    with Boards = edit @machine { Boards.program(board, slot, at, bytes) }
+  }
+
+  fn trial_boot(edit self, board: Board, slot: Slot) -> Bool fails PowerCut {
+    silence(edit @machine, :radio)
+    if @major is some(major) { replace_board(edit @machine, :radio, major) }
+    with Boards = edit @machine { Boards.trial_boot(board, slot) }
+  }
+}
+
+FickleRadio is JournalFlash {
+  fn read(self, at: Size, edit into: [u8]) {
+    with JournalFlash = copy @machine { JournalFlash.read(at, edit into) }
+  }
+
+  fn write(edit self, write: Write) {
+    with JournalFlash = edit @machine { JournalFlash.write(write) }
+  }
+}
+
+test "a confirmed board that dies during the last trial starts a retreat" {
+  var fickle = FickleRadio { machine: confirmed(3), major: none }
+  with Boards, JournalFlash = edit fickle { resume() }
+  expect samples.wake(edit fickle.machine) == samples.versions(1)
+}
+
+test "an unplanned version that turns up during a trial stops the switch" {
+  var fickle = FickleRadio { machine: confirmed(3), major: 7 }
+  with Boards, JournalFlash = edit fickle { expect resume() fails :unplanned_version }
+  expect wake_in_order(edit fickle.machine) == [7, 2, 2, 1]
 }
