@@ -85,6 +85,13 @@ pub fn act(edit open: Journal) {
   claim before JournalFlash.write(_) { heard_no_unplanned_version((old open).scheme) }
   claim before Boards.erase(_, _, _) { heard_every_final_version((old open).scheme) }
 
+  // A trial takes a while, so what the boards said before it doesn't count for a switch.
+  claim before Boards.select(_, _) {
+    after Boards.trial_boot(_, _) returned _ {
+      heard_no_unplanned_version((old open).scheme) and roll_call.ask_confirmed returned :all_new
+    }
+  }
+
   // Only the board in doubt is switched: to its old slot in a retreat, and otherwise to the new
   // image once that has passed its trial.
   claim before Boards.select(board, slot) {
