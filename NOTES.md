@@ -1,7 +1,9 @@
 # Notes
 
 ## Open questions about the spec
-None.
+- **Should a retreat pass over a replaced board that runs the right version from its other slot?**
+  Here it stops there if the slot that the journal names doesn't hold that version, even if the board
+  has no new image. The machine is left mixed but working, until it's serviced.
 
 ## Rules that must always hold
 1. My machine never starts a wash with an incompatible pair of boards.
@@ -35,7 +37,8 @@ None.
   After two trials that were cut short, it begins even if a confirmed board contradicts the journal.
 - A silent board that has no new image doesn't stop the others switching. The update then stays open,
   with the old images kept, until it answers.
-- The boards are asked before each step, and not again between a trial boot and its confirmation.
+- The boards are asked before each step, and again after a trial. If their answers stop the update
+  there, that counts as a trial that was cut short.
 - A board is switched back only if its old slot still holds its old version, and every board after it
   runs its own. Otherwise the retreat stops there, and is tried again at the next power-up.
 - A spare slot that no longer holds the scheme's image isn't booted, and counts as a failed trial.

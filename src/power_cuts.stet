@@ -106,7 +106,11 @@ fn act(edit model: Model, edit open: Journal) {
 
   // The arms are alike so that each kind of action gets its own proof. `cases` is too slow here.
   match open.progress.next_action() {
-    :try_new(_) => with Boards, JournalFlash = edit model { updater.act(edit open) }
+    :try_new(turn) => {
+      // No board has two steps, so a trial doesn't change what the confirmed boards answer.
+      prove every at in 0..turn { open.scheme.steps[at].board != open.scheme.steps[turn].board }
+      with Boards, JournalFlash = edit model { updater.act(edit open) }
+    }
     :restore_old(_) => with Boards, JournalFlash = edit model { updater.act(edit open) }
     :erase_old(_) => with Boards, JournalFlash = edit model { updater.act(edit open) }
     :give_up | :finished => with Boards, JournalFlash = edit model { updater.act(edit open) }

@@ -123,17 +123,23 @@ pub fn act(edit open: Journal) {
     if new is :settled and is_retreating { Boards.select called }
   }
 
-  // A failed trial turns the update around, and nothing turns it back.
-  claim if is_retreating or Boards.trial_boot returned false { open.progress.is_retreating }
+  // A failed trial turns the update around, unless that can't be marked yet, and nothing turns it
+  // back.
+  claim if is_retreating { open.progress.is_retreating }
+  claim if Boards.trial_boot returned false {
+    open.progress.is_retreating or fails Halt.unplanned_version
+  }
 
-  // So does a confirmed board that has gone silent, until the last step is confirmed. After that it
-  // halts the update, as one that contradicts the journal does.
+  // A confirmed board that has gone silent turns it around too, until the last step is confirmed.
+  // After that it halts the update, as one that contradicts the journal does.
   claim if roll_call.ask_confirmed returned :some_silent {
     if turn < board_count { succeeds and open.progress.is_retreating } else { fails }
   }
 
   claim if roll_call.ask_confirmed returned :contradicted { fails }
-  claim if fails Halt(_) { JournalFlash.write never called }
+  claim if fails Halt(_) {
+    Boards.select never called and every journal.mark(_, new) returned _ { new is :trying }
+  }
 
   // Only an old slot is erased, and only once every board has confirmed and runs its new image.
   claim before Boards.erase(board, slot, _) {
@@ -149,25 +155,23 @@ pub fn act(edit open: Journal) {
   claim Boards.program never called
   claim open.scheme.steps == steps and open.old_slots == old_slots
 
-  if roll_call.any_runs_unplanned_version(open.scheme) { fail Halt.unplanned_version }
+  halt_if_unplanned(open.scheme)
 
   match open.progress.next_action() {
     :try_new(at) => {
-      match roll_call.ask_confirmed(open) {
-        :all_new => {}
-        :some_silent => {
-          journal.mark(edit open.progress, :retreating)
-          return
-        }
-        :contradicted => fail Halt.boards_disagree
+      if has_confirmed_board_died(open) {
+        journal.mark(edit open.progress, :retreating)
+        return
       }
 
       step = open.scheme.steps[at]
       if step.new is not none {
         journal.mark(edit open.progress, :trying)
         spare = open.old_slots[at].other()
-        if Boards.inspect(step.board, spare) != step.new
-            or not Boards.trial_boot(step.board, spare) {
+        has_passed =
+          Boards.inspect(step.board, spare) == step.new and Boards.trial_boot(step.board, spare)
+        halt_if_unplanned(open.scheme)
+        if not has_passed or has_confirmed_board_died(open) {
           journal.mark(edit open.progress, :retreating)
           return
         }
@@ -196,5 +200,18 @@ pub fn act(edit open: Journal) {
       journal.mark(edit open.progress, :settled)
     }
     :finished => {}
+  }
+}
+
+fn halt_if_unplanned(planned: Scheme) {
+  if roll_call.any_runs_unplanned_version(planned) { fail Halt.unplanned_version }
+}
+
+// Halts if a confirmed board contradicts the journal, even if another has died.
+fn has_confirmed_board_died(open: Journal) -> Bool {
+  match roll_call.ask_confirmed(open) {
+    :all_new => false
+    :some_silent => true
+    :contradicted => fail Halt.boards_disagree
   }
 }
