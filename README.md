@@ -47,9 +47,9 @@ and the one after each switch. The rehearsed main board has the table in update.
 1. The main board copies each new image to its board's spare slot, and reads it back.
 2. It writes the scheme to its journal. From here on, it continues or retreats by itself after a cut.
 3. Each board in turn has a trial boot, and is switched for good and confirmed if that passes.
-4. If a trial fails, or is cut short twice, the boards are switched back in reverse order. So they
-   are if a board that confirmed a new image stops answering before all four steps are confirmed. A
-   retreat stops short if an old image is gone, or if the boards contradict the journal.
+4. If a trial fails, or is cut short twice, the boards are switched back in reverse order. That also
+   happens if a board that confirmed a new image stops answering before all four steps are confirmed.
+   A retreat stops short if an old image is gone, or if the boards contradict the journal.
 5. Once every board has confirmed, the old images are erased. Before each one, all four boards have
    to answer with the versions that the scheme ends on.
 
@@ -81,8 +81,8 @@ simulates the hardware.
   was silent or gave a version that the scheme names for it. That the update goes on once an
   unplanned version has gone is only tested.
 - **A confirmed board that dies.** If the main board finds one silent, and the other confirmed boards on
-  their new images, it records a retreat, or halts if all four steps are confirmed. That the retreat
-  brings the board back is only tested.
+  their new images, it records a retreat, or halts if all four steps are confirmed. That it always looks
+  for one, and that the retreat brings the board back, are only tested.
 - **An old image** is erased by the updater only when the journal has every board confirmed, every
   updated board has just said that it runs its new image, and every other its old version. Staging
   erases nothing until all four have answered with the versions that the scheme starts on, and writes
