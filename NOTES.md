@@ -1,9 +1,7 @@
 # Notes
 
 ## Open questions about the spec
-- **Should a retreat pass over a replaced board that runs the right version from its other slot?**
-  Here it stops there if the slot that the journal names doesn't hold that version, even if the board
-  has no new image. The machine is left mixed but working, until it's serviced.
+None.
 
 ## Rules that must always hold
 1. My machine never starts a wash with an incompatible pair of boards.
@@ -16,6 +14,8 @@
 7. My machine never accepts an update that its own table would stop it washing on.
 8. No old image is erased while any board is silent or on an unplanned version.
 9. An image that doesn't fit its stated slot is never called safe.
+10. A bundle is saved only if every listed machine is up to date, or has a safe, rehearsed scheme in it.
+11. A machine only ever takes the scheme that was made for its own four versions.
 
 ## Other rules
 - The main board is a fifth board, which keeps the journal and the table, and isn't updated itself.
@@ -41,13 +41,22 @@
   there, that counts as a trial that was cut short.
 - A board is switched back only if its old slot still holds its old version, and every board after it
   runs its own. Otherwise the retreat stops there, and is tried again at the next power-up.
+- That goes for a replaced board that runs the right version from its other slot, even if it has no
+  new image. The machine is left mixed but working, and needs service.
 - A spare slot that no longer holds the scheme's image isn't booted, and counts as a failed trial.
 - After a retreat, another update is refused unless each updated board is back in its old slot.
 - A version is MAJOR.MINOR or MAJOR.MINOR.PATCH, each up to 65535 with no leading zero. 1.4 is 1.4.0.
-- At least one board has to get a new image. That may be a lower version, but not the same one.
+- update.txt has to give at least one board a new image. That may be a lower version, but not the same
+  one. In a fleet too, a board that runs a higher version than the new image gets that image.
 - An image has from 1 byte to 4 GiB less one. Its name has no space or `#`, and is inside the folder.
 - Of several safe orders, the one that's chosen comes first by motor, display, heater, radio.
-- `--out` may not name one of the inputs.
+- `--out` may not name one of the inputs. fleet.txt is one only with `--fleet`.
+- A fleet run checks every image that update.txt names, even one that no listed machine needs.
+- A line of fleet.txt that isn't UTF-8 is bad input, even if it's a comment.
+- If some combination has no safe order, the others are still rehearsed, with a bundle of their schemes.
+- A bundle is damaged if any scheme in it is, even another machine's. The main board doesn't mind what
+  order the schemes are in, or that two start on some other machine's versions.
+- An up-to-date machine refuses a bundle, since no scheme in it matches.
 - The simulated flash has 4 KiB sectors and 256-byte pages, and each slot is made to fit its image.
   A torn bit reads the same every time. All five boards lose power together.
 - The simulated machine has retreated from the same update before, so its flash isn't blank. Its old
