@@ -9,7 +9,7 @@
 must not panic
 
 import crc
-import ./boards { Board, Version, board_count }
+import ./boards { Board, Combination, Version, board_count }
 import ./image { Image }
 
 pub data Step { board: Board, old_version: Version, new: Image? }
@@ -23,6 +23,10 @@ pub const encoded_size = checksum_at + 4
 
 // What the board runs once the update is complete.
 pub fn Step.final_version(self) -> Version { @new?.version else @old_version }
+
+pub fn Scheme.starts_on(self, versions: Combination) -> Bool {
+  @steps.all(step => step.old_version == versions[Int(step.board)])
+}
 
 pub fn gives_each_board_a_step(steps: [Step; board_count]) -> Bool {
   Board.all.all(board => steps.any(step => step.board == board))

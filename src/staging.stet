@@ -3,6 +3,7 @@
 // and the update has to be offered again.
 import ./boards { Board, board_count }
 import ./bootloader { Slot }
+import ./bundle
 import ./bus { Boards }
 import ./compatibility { Table }
 import ./flash { page_size }
@@ -11,6 +12,7 @@ import ./journal { JournalFlash }
 import ./planner { Change, Order }
 import ./roll_call
 import ./scheme { Scheme }
+import ./wash
 
 pub type Refusal =
   | update_in_progress
@@ -20,6 +22,10 @@ pub type Refusal =
   | wrong_image(Board)    // Its image isn't the one that the scheme describes.
   | outdated_table        // The main board wouldn't wash at some point in this update.
   | not_stored(Board)     // Its image didn't read back from the spare slot.
+  | damaged_bundle
+  | silent_board     // There's no telling which of a bundle's schemes is this machine's.
+  | no_scheme        // None in the bundle starts on this machine's versions.
+  | several_schemes  // More than one does.
 
 // There's no journal, or it has a finished update and the boards have borne that out.
 spec fn found_no_open_update() -> Bool {
@@ -121,6 +127,45 @@ pub fn begin(scheme: Scheme, contents: [List<u8>; board_count], table: Table) fa
   }
 
   journal.start(scheme, old_slots)
+}
+
+// Stages the scheme in a bundle that starts on this machine's versions, and returns it.
+pub fn begin_from_bundle(offered: [u8], contents: [List<u8>; board_count], table: Table) -> Scheme
+    fails Refusal {
+  // It writes only by way of `begin`, so it refuses whatever that does.
+  claim never uses Boards except [Boards.running, begin]
+  claim never uses JournalFlash.write except [begin]
+  claim begin.calls.size <= 1
+  claim before begin(_, _, held) { identical(held, table) }
+  claim if succeeds { begin(result) returned _ }
+
+  // The bundle is whole, and this is its only scheme for the versions that all four boards gave.
+  claim before begin(taken, _, _) {
+    last bundle.decode(offered) returned some(schemes)
+      and bundle.holds(offered, schemes)
+      and last wash.ask_versions returned some(versions)
+      and schemes.filter(listed => listed.starts_on(versions)) == [taken]
+  }
+
+  // A machine never takes a scheme that was made for another.
+  claim before begin(taken, _, _) {
+    every step in taken.steps {
+      any Boards.running(asked) returned answer {
+        asked == step.board and answer?.image.version == step.old_version
+      }
+    }
+  }
+
+  // This comes first so that a half-updated machine gives the real reason, whatever it matches.
+  refuse_if_update_is_open()
+
+  schemes = bundle.decode(offered) else fail :damaged_bundle
+  versions = wash.ask_versions() else fail :silent_board
+  matching = schemes.filter(listed => listed.starts_on(versions))
+  if matching.size > 1 { fail :several_schemes }
+  [chosen] = matching else fail :no_scheme
+  begin(chosen, contents, table)
+  chosen
 }
 
 fn refuse_if_update_is_open() fails Refusal {

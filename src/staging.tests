@@ -136,3 +136,86 @@ test "an update is refused exactly when the table lacks a pair that it starts on
     with Boards, Drum = edit machine { expect wash.press_start(table) }
   }
 }
+
+fn offer(edit machine: Machine, offered: [u8], table: Table = samples.table_of(none)) -> Scheme {
+  with Boards, JournalFlash = edit machine {
+    begin_from_bundle(offered, samples.contents(1), table)
+  }
+}
+
+// The sample update, for a machine on which one board already runs its new version.
+fn scheme_with_new(board: Board) -> Scheme {
+  var steps = samples.scheme_from(1, stays: [board]).steps
+  for edit step in steps {
+    if step.board == board { step.old_version = samples.change.target[0] }
+  }
+
+  Scheme { steps }
+}
+
+test "a machine takes its own scheme from a bundle, and writes just what it would for that alone" {
+  own = samples.scheme_from(1)
+  var schemes = Board.all.map(scheme_with_new)
+  schemes.insert(each(0..=4), own)
+  var machine = samples.new_machine(), alone = samples.new_machine()
+  expect offer(edit machine, bundle.encode(schemes)) == own
+  samples.begin(edit alone, own, 1)
+  expect machine.take_log() == alone.take_log()
+}
+
+test "a bundle is refused before any write unless it's whole, and exactly one scheme matches" {
+  var machine = samples.new_machine()
+  own = samples.scheme_from(1)
+  others = Board.all.map(scheme_with_new)
+  expect offer(edit machine, bundle.encode([])) fails :no_scheme
+  expect offer(edit machine, bundle.encode(others)) fails :no_scheme
+  for second in [own, samples.scheme_from(1, stays: [:motor])] {
+    expect offer(edit machine, bundle.encode([own] + others + [second])) fails :several_schemes
+  }
+
+  var damaged = bundle.encode([own] + others)
+  damaged[damaged.size - 10] ^= 1
+  expect offer(edit machine, damaged) fails :damaged_bundle
+  expect offer(edit machine, own.encode()) fails :damaged_bundle
+  expect machine.take_log().is_empty()
+}
+
+test "a bundle is refused before any write if a board is silent" {
+  var machine = samples.new_machine()
+  board = each(Board.all)
+  with Boards = edit machine { Boards.erase(board, (try Boards.running(board)).slot, 0) }
+  _ = machine.take_log()
+  expect offer(edit machine, bundle.encode([samples.scheme_from(1)])) fails :silent_board
+  expect machine.take_log().is_empty()
+}
+
+test "a half-updated machine refuses a bundle, even one that has a scheme for its versions" {
+  var machine = half_updated()
+  schemes = [samples.scheme_from(1), scheme_with_new(:radio)]
+  expect schemes[1].starts_on(try samples.wake(edit machine))
+  offered = bundle.encode(schemes[..each(1, 2)])
+  expect offer(edit machine, offered) fails :update_in_progress
+
+  start = machine.checkpoint()
+  samples.add_stray_marks(edit machine, [0, 2, 11])
+  expect offer(edit machine, offered) fails :damaged_journal
+  machine.go_back(start)
+  samples.add_stray_marks(edit machine, [0, 12, 13])
+  expect offer(edit machine, offered) fails :boards_disagree
+  expect machine.take_log().is_empty()
+}
+
+test "a bundle's scheme is refused for an outdated table or a wrong image, as it is alone" {
+  var machine = samples.new_machine()
+  outdated = samples.table_of(samples.versions(1)[0])
+  expect offer(
+    edit machine,
+    bundle.encode([samples.scheme_from(1)]),
+    outdated,
+  ) fails :outdated_table
+
+  var steps = samples.scheme_from(1).steps
+  steps[0].new = samples.scheme_from(2).steps[0].new
+  expect offer(edit machine, bundle.encode([Scheme { steps }])) fails :wrong_image(:radio)
+  expect machine.take_log().is_empty()
+}
