@@ -101,7 +101,8 @@ spec fn every_waking_was_safe() -> Bool {
 }
 
 // Returns a scenario in which every trial passes, and then one for each flaw in each new image.
-// `contents` has the new images, in the order of `Board.all`. It panics if staging refuses the
+// `contents` has the new images, in the order of `Board.all`. Given a bundle, the machine is
+// offered that, and has to find the scheme in it. It panics if staging refuses, or takes another
 // scheme.
 pub fn rehearse(
   scheme: Scheme,
@@ -109,6 +110,7 @@ pub fn rehearse(
   change: Change,
   table: Table,
   cuts_in_a_row: Int,
+  bundle: [u8]? = none,
 ) -> List<Scenario> {
   require cuts_in_a_row >= 1
 
@@ -128,9 +130,16 @@ pub fn rehearse(
   claim before staging.begin(_, _, held) { identical(held, table) }
   claim before wash.press_start(held) { identical(held, table) }
 
-  var rig = Rig.used(scheme, contents, change, table)
+  // The machine is offered the whole bundle, and it's this scheme that it takes.
+  claim before staging.begin_from_bundle(offered, _, _) { offered == bundle }
+  claim bundle is none or staging.begin_from_bundle returned _
+  claim if succeeds {
+    every staging.begin_from_bundle(_, _, _) returned taken { taken == scheme }
+  }
+
+  var rig = Rig.used(scheme, contents, change, table, bundle)
   start = rig.machine.checkpoint()
-  rig.stage(scheme, contents)
+  rig.stage(scheme, contents, bundle)
   staging_log = rig.machine.take_log()
   rig.machine.go_back(start)
   staging_cuts = rig.cut_everywhere(staging_log, cuts_in_a_row)
@@ -186,11 +195,12 @@ fn Rig.used(
   contents: [List<u8>; board_count],
   change: Change,
   table: Table,
+  bundle: [u8]? = none,
 ) -> Rig {
   var sizes = [Size(0); board_count]
   for at, bytes in contents { sizes[at] = bytes.size }
   var rig = Rig { machine: Machine.new(change.running, old_slots, sizes), change, table }
-  rig.stage(scheme, contents)
+  rig.stage(scheme, contents, bundle)
   last = scheme.steps.last_where(step => step.new is not none) else panic("something changes")
   rig.machine.fault = Fault { board: last.board, flaw: :fails_self_test }
   _ = rig.recover()
@@ -199,11 +209,16 @@ fn Rig.used(
   rig
 }
 
-fn Rig.stage(edit self, scheme: Scheme, contents: [List<u8>; board_count]) {
+fn Rig.stage(edit self, scheme: Scheme, contents: [List<u8>; board_count], bundle: [u8]? = none) {
   with Boards, JournalFlash = edit @machine {
-    staging.begin(scheme, contents, @table) catch e {
-      panic("the scheme doesn't fit its own machine: {e}")
+    if bundle is some(offered) {
+      taken = staging.begin_from_bundle(offered, contents, @table)
+      if taken != scheme { panic("the machine took another scheme from the bundle") }
+    } else {
+      staging.begin(scheme, contents, @table)
     }
+  } catch e {
+    panic("the scheme doesn't fit its own machine: {e}")
   }
 }
 

@@ -1,3 +1,6 @@
+import sim
+import tasks
+import ./bundle as bundles
 import ./image { Image }
 import ./samples { change, table_for }
 
@@ -201,4 +204,20 @@ test "an image that ends at the edge of a page or a sector is staged over used f
 
 test "the trials of the update before don't count as confirmations" {
   expect not sample_rig().machine.has_passed_trial(each(Board.all))
+}
+
+fn rehearse_from_bundle(schemes: [Scheme]) -> List<Scenario> {
+  table = table_for(samples.order)
+  rehearse(samples.scheme_from(1), samples.contents(1), change, table, 1, bundles.encode(schemes))
+}
+
+test "a scheme in a bundle gets the rehearsal that it would get alone" {
+  schemes = [samples.scheme_from(0), samples.scheme_from(1), samples.scheme_from(2)]
+  expect rehearse_from_bundle(schemes) == rehearse_sample(table_for(samples.order), 1)
+}
+
+test "a bundle that lacks the scheme stops the rehearsal with a panic" {
+  other = each(samples.scheme_from(2), samples.scheme_from(1, stays: [:heater]))
+  sim.allow_panics(1)
+  expect tasks.isolated(() => rehearse_from_bundle([other])) fails tasks.StopReport { .. }
 }
