@@ -56,9 +56,9 @@ spec fn heeds(slot_sizes: [SlotSize?; board_count], words: [Str]) -> Bool {
   }
 }
 
-fn lines_of(text: Str) -> List<Str> { text.trim_prefix("\u{feff}").lines() }
+pub fn lines_of(text: Str) -> List<Str> { text.trim_prefix("\u{feff}").lines() }
 
-fn words_of(line: Str) -> List<Str> { line.cut('#').0.words().list() }
+pub fn words_of(line: Str) -> List<Str> { line.cut('#').0.words().list() }
 
 pub fn parse(text: Str) -> Manifest fails Invalid {
   // The table allows just the pairs that a talk line names.
@@ -146,7 +146,7 @@ fn parse_board(name: Str) -> Board {
     else fail Invalid { message: "{name} isn't motor, display, heater or radio" }
 }
 
-fn parse_version(word: Str) -> Version {
+pub fn parse_version(word: Str) -> Version {
   Version.parse(word) else fail Invalid { message: "{word} isn't a version such as 1.4 or 1.4.2" }
 }
 
