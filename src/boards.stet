@@ -11,6 +11,8 @@ pub const board_count = 4
 
 pub data Version { major: u16, minor: u16, patch: u16 = 0 }
 
+Version is Ordered
+
 // A version for each board, in the order of `Board.all`.
 pub type Combination = [Version; board_count]
 

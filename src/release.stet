@@ -1,0 +1,80 @@
+// Plans one set of new images for each combination in a fleet.
+import ./boards { Combination, board_count }
+import ./compatibility { Table }
+import ./fleet { Fleet }
+import ./image { Image }
+import ./planner { Change, Obstacle, Order }
+import ./scheme { Scheme }
+
+pub type Verdict = up_to_date | update(Scheme) | no_safe_order(Obstacle)
+
+// What's to be done with the machines that run one combination.
+pub data Plan { machines: Int, change: Change, verdict: Verdict }
+
+pub fn Plan.scheme(self) -> Scheme? {
+  if @verdict is :update(planned) { planned } else { none }
+}
+
+// Each board ends on its new image, or stays as it is if there's none. The verdict is true of that.
+pub spec fn Plan.is_right(self, images: [Image?; board_count], table: Table) -> Bool {
+  (every at, image in images {
+    @change.target[at] == (image?.version else @change.running[at])
+  })
+    and match @verdict {
+      :up_to_date => @change.running == @change.target and table.works(@change.running)
+      :update(planned) => @change.running != @change.target
+        and (any order: Order {
+          planner.is_safe(order, @change, table) and planner.carries_out(planned, order, @change)
+        })
+        and every step in planned.steps {
+          step.new
+            == if @change.target[Int(step.board)] == step.old_version {
+              none
+            } else {
+              images[Int(step.board)]
+            }
+        }
+      :no_safe_order(_) => every order: Order { not planner.is_safe(order, @change, table) }
+    }
+}
+
+// Returns the plans in version order. `images` is in the order of `Board.all`.
+pub fn plan_all(fleet: Fleet, images: [Image?; board_count], table: Table) -> List<Plan> {
+  claim every plan in result { plan.is_right(images, table) }
+  claim result.size == fleet.size and every running, machines in fleet {
+    any plan in result { plan.change.running == running and plan.machines == machines }
+  }
+
+  var plans = List<Plan>()
+  for running, machines in fleet { plans.push(plan_one(running, machines, images, table)) }
+  plans.sort_by(plan => plan.change.running)
+  plans
+}
+
+fn plan_one(
+  running: Combination,
+  machines: Int,
+  images: [Image?; board_count],
+  table: Table,
+) -> Plan {
+  claim result.change.running == running and result.machines == machines
+  claim result.is_right(images, table)
+
+  var target = running, needed: [Image?; board_count] = [none; board_count]
+  for at, image in images {
+    if image is some(new) and new.version != running[at] {
+      target[at] = new.version
+      needed[at] = new
+    }
+  }
+
+  change = Change { running, target }
+  verdict: Verdict = match planner.find_order(change, table) {
+    none =>
+      :no_safe_order(planner.find_obstacle(change, table) else panic("something is in the way"))
+    some(_) if target == running => :up_to_date
+    some(order) => :update(planner.make_scheme(order, running, needed))
+  }
+
+  Plan { machines, change, verdict }
+}
