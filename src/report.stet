@@ -7,6 +7,7 @@ import ./machine { Area, Fault }
 import ./planner { Change, Obstacle, Order }
 import ./progress { Action }
 import ./rehearsal { Cut, Ending, Operation, Scenario, Tally }
+import ./release { Plan }
 import ./scheme { Scheme }
 
 pub fn order_text(order: Order, change: Change) -> Text {
@@ -37,6 +38,41 @@ pub fn obstacle_text(obstacle: Obstacle, change: Change) -> Text {
   }
 }
 
+// A combination's block in a fleet's report, apart from its line on runs.
+pub fn plan_text(plan: Plan) -> Text {
+  versions = Board.all.map(board => firmware(board, plan.change.running))
+  var text = "{plan.machines.with_commas()} on {versions.join(", ")}\n"
+  match plan.verdict {
+    :up_to_date => text.add("  Up to date\n")
+    :update(planned) => text.add("  Safe order: {updated_names(planned).join(", ")}\n")
+    :no_safe_order(obstacle) => {
+      text.add("  No safe order\n")
+      for reason in obstacle_text(obstacle, plan.change).lines() { text.add("  {reason}\n") }
+    }
+  }
+
+  text
+}
+
+pub fn machines_text(plans: [Plan]) -> Text {
+  var to_update = 0, up_to_date = 0, stuck = 0
+  for plan in plans {
+    match plan.verdict {
+      :update(_) => to_update += plan.machines
+      :up_to_date => up_to_date += plan.machines
+      :no_safe_order(_) => stuck += plan.machines
+    }
+  }
+
+  "Machines: {to_update.with_commas()} to update, {up_to_date.with_commas()} up to date, "
+    + "{stuck.with_commas()} with no safe order\n"
+}
+
+// The boards that get an image, in switching order.
+fn updated_names(planned: Scheme) -> List<Text> {
+  planned.steps.filter(step => step.new is not none).map(step => "{step.board}")
+}
+
 fn conflict_text(pair: Conflict, versions: Combination) -> Text {
   "{firmware(pair.first, versions)} can't talk to {firmware(pair.second, versions)}"
 }
@@ -58,7 +94,7 @@ pub fn scheme_text(planned: Scheme) -> Text {
   encoded = planned.encode()
   for line in encoded.chunks(32) { text.add("  {codec.hex(line)}\n") }
 
-  names = planned.steps.filter(step => step.new is not none).map(step => "{step.board}")
+  names = updated_names(planned)
   var rows: List<List<Text>> = [["last confirmed", "to continue", "to retreat"]]
   var confirmed = "nothing"
   for at, name in names {
@@ -101,7 +137,12 @@ pub fn rehearsal_text(scenarios: [Scenario], planned: Scheme, lists_each_cut: Bo
   text.add(
     "\nWith no cut and no failed trial, the boards end on {ending_text(scenarios[0].uncut)}.\n"
   )
-  text.add("Of {(total.all_new + total.all_old + total.unsafe).with_commas()} runs in all, ")
+  text.add(runs_text(total))
+  text
+}
+
+pub fn runs_text(total: Tally) -> Text {
+  var text = "Of {(total.all_new + total.all_old + total.unsafe).with_commas()} runs in all, "
   text.add("{total.all_new.with_commas()} ended on the new images, ")
   text.add(
     "{total.all_old.with_commas()} on the old, and {total.unsafe.with_commas()} were unsafe.\n"

@@ -1,4 +1,5 @@
 import ./rehearsal { Outcome }
+import ./release { Verdict }
 import ./samples
 
 fn cut_ending(ending: Ending) -> Cut {
@@ -35,4 +36,30 @@ test "a cut's row shows the unsafe runs that follow it" {
     false,
   )
   expect text.lines()[3].ends_with("1 old, 3 UNSAFE") and text.ends_with("3 were unsafe.\n")
+}
+
+fn sample_plan(machines: Int, take verdict: Verdict) -> Plan {
+  Plan { machines, change: samples.change, verdict }
+}
+
+test "a fleet's block names only the boards that get an image, or gives each reason" {
+  heading = "1,200 on motor 1.0, display 1.0, heater 1.0, radio 1.0\n"
+  expect plan_text(sample_plan(1200, :up_to_date)) == "{heading}  Up to date\n"
+  expect plan_text(sample_plan(1200, :update(samples.scheme_from(1, stays: [:display]))))
+    == "{heading}  Safe order: radio, motor, heater\n"
+  expect plan_text(sample_plan(1200, :no_safe_order(:ring([:motor, :radio]))))
+    == "{heading}  No safe order\n"
+      + "    motor 2.0 can't talk to radio 1.0, so radio has to go before motor.\n"
+      + "    radio 2.0 can't talk to motor 1.0, so motor has to go before radio.\n"
+}
+
+test "a fleet's last line adds up its machines" {
+  plans = [
+    sample_plan(1000, :up_to_date),
+    sample_plan(2000, :update(samples.scheme_from(1))),
+    sample_plan(4000, :no_safe_order(:ring([:motor, :radio]))),
+  ]
+
+  expect machines_text(plans[..] + plans)
+    == "Machines: 4,000 to update, 2,000 up to date, 8,000 with no safe order\n"
 }
