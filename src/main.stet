@@ -1,29 +1,35 @@
-// fourboards FOLDER [--out FILE] [--cuts N] [--each]
+// fourboards FOLDER [--out FILE] [--cuts N] [--each | --fleet]
 //
 // Reads the update in a folder, searches for a safe order in which to switch the boards, prints it
 // as a boot journal scheme, and rehearses that. It saves the scheme only if every run was safe.
+// With --fleet, it does that for each combination in fleet.txt, and saves the schemes as a bundle.
 import cli
 import io
 import system
 import ./boards { Board, board_count }
 import ./bootloader
+import ./bundle
 import ./compatibility { Table }
+import ./fleet { Fleet }
 import ./image { Image }
 import ./manifest { Manifest, SlotSize }
 import ./planner { Change }
-import ./rehearsal { Scenario }
+import ./rehearsal { Scenario, Tally }
+import ./release { Plan }
 import ./report
 import ./scheme { Scheme }
 
 const manifest_name = "update.txt"
+const fleet_name = "fleet.txt"
 
 // Plans and rehearses a firmware update of a washing machine's four boards.
 data Options {
   folder: cli.File,      // holds update.txt and the new images
-  out: cli.File?,        // save the scheme in this file
+  out: cli.File?,        // save the scheme, or a fleet's bundle, in this file
   cuts: CutsInARow = 2,  // rehearse up to N power cuts in a row
   each: Bool,            // list each interruption on a line of its own
-}
+  fleet: Bool,           // plan for each combination in the folder's fleet.txt
+} where not (fleet and each), "--each can't be used with --fleet"
 
 // Each one multiplies the work by about 20, so more than this would take days.
 type CutsInARow = Int where 1 <= it <= 6
@@ -38,6 +44,11 @@ fn bad_input(message: Str) -> Stop { Stop { exit_code: 2, message } }
 fn read_manifest(folder: Path) -> Manifest {
   text = io.read_text("{folder}/{manifest_name}") catch e { fail bad_input("{e}") }
   manifest.parse(text) catch e { fail bad_input("{manifest_name}: {e.message}") }
+}
+
+fn read_fleet(folder: Path) -> Fleet {
+  bytes = io.read("{folder}/{fleet_name}") catch e { fail bad_input("{e}") }
+  fleet.parse(bytes) catch e { fail bad_input("{fleet_name}: {e.message}") }
 }
 
 // The new images, in the order of `Board.all`. A board that has none has no contents.
@@ -97,8 +108,8 @@ fn read_images(folder: Path, update: Manifest) -> Images {
   images
 }
 
-fn refuse_to_overwrite_input(out: Path, folder: Path, update: Manifest) {
-  for file in [manifest_name] + update.new.filter_map(new => new?.file) {
+fn refuse_to_overwrite_input(out: Path, folder: Path, update: Manifest, text_files: [Text]) {
+  for file in text_files + update.new.filter_map(new => new?.file) {
     is_input = io.is_same_file(out, image_path(folder, file)) catch io.Error(e) {
       fail bad_input("{e}")
     }
@@ -176,7 +187,9 @@ fn run(options: Options) {
   folder = options.folder.path()
   update = read_manifest(folder)
   images = read_images(folder, update)
-  if options.out is some(out) { refuse_to_overwrite_input(out.path(), folder, update) }
+  if options.out is some(out) {
+    refuse_to_overwrite_input(out.path(), folder, update, [manifest_name])
+  }
 
   change = Change { running: update.running, target: update.target() }
   order = planner.find_order(change, update.table) else {
@@ -208,13 +221,69 @@ fn save_if_safe(scheme: Scheme, scenarios: [Scenario], out: Path?) {
   }
 }
 
+fn run_fleet(options: Options) {
+  folder = options.folder.path()
+  update = read_manifest(folder)
+  images = read_images(folder, update)
+  if options.out is some(out) {
+    refuse_to_overwrite_input(out.path(), folder, update, [manifest_name, fleet_name])
+  }
+
+  plans = release.plan_all(read_fleet(folder), images.described, update.table)
+  offered = bundle.encode(plans.filter_map(plan => plan.scheme()))
+  runs = rehearse_fleet(plans, offered, images.contents, update.table, options.cuts)
+  print(report.machines_text(plans))
+  save_bundle_if_safe(offered, plans, runs, options.out?.path())
+}
+
+// Prints each plan's block as soon as it's rehearsed, and returns the runs of them all.
+fn rehearse_fleet(
+  plans: [Plan],
+  offered: [u8],
+  contents: [List<u8>; board_count],
+  table: Table,
+  cuts: CutsInARow,
+) -> Tally {
+  var total = Tally {}
+
+  // The sort is stable, so ties stay in version order.
+  for plan in plans.sorted_by(plan => -plan.machines) {
+    print(report.plan_text(plan))
+    planned = plan.scheme() else continue
+    runs = rehearsal.tally(rehearsal.rehearse(planned, contents, plan.change, table, cuts, offered))
+    print("  {report.runs_text(runs)}")
+    total.merge(runs)
+  }
+
+  total
+}
+
+fn save_bundle_if_safe(offered: [u8], plans: [Plan], runs: Tally, out: Path?) {
+  if runs.unsafe != 0 {
+    fail Stop { exit_code: 4, message: "the rehearsal went wrong, so nothing was changed" }
+  }
+
+  if plans.any(plan => plan.verdict is :no_safe_order(_)) {
+    fail Stop { exit_code: 1, message: "some machines have no safe order, so nothing was changed" }
+  }
+
+  if out is some(path) {
+    io.save(path, offered) catch e {
+      fail Stop { exit_code: 3, message: "the bundle wasn't saved: {e}" }
+    }
+  }
+}
+
 fn main() -> u8 {
   claim every run(_) failed stop { result == stop.exit_code }
-  claim run called or cli.read failed _
-  claim never uses files except [run]
+  claim every run_fleet(_) failed stop { result == stop.exit_code }
+  claim run called or run_fleet called or cli.read failed _
+  claim before run(options) { not options.fleet }
+  claim before run_fleet(options) { options.fleet }
+  claim never uses files except [run, run_fleet]
 
   options = cli.read<Options>("fourboards") catch e { return cli.report(e) }
-  run(options) catch stop {
+  (if options.fleet { run_fleet(options) } else { run(options) }) catch stop {
     return io.report(stop.exit_code, "fourboards: {system.unquoted_line(stop.message)}")
   }
 

@@ -1,4 +1,5 @@
 // These tests run the real main on a simulated computer.
+import crc
 import server/scenarios {
   CommandResult, check_all_or_nothing, read_file, read_file_bytes, run_command, write_file,
 }
@@ -272,5 +273,261 @@ test "an image that just fills its slot gets the whole report" with scenarios {
 
       """
     expect run_command("washer --cuts 1") == CommandResult { exit_code: 0, stdout }
+  })
+}
+
+// Runs a scene beside a folder, u, that has this update.txt and fleet.txt.
+fn with_fleet(update: Str, machines: Str, scene: fn()) {
+  with_tool(() => {
+    write_file("u/update.txt", update)
+    write_file("u/fleet.txt", machines)
+    write_file("u/motor.bin", "m".repeat(300))
+    write_file("u/heater.bin", "h".repeat(10))
+    scene()
+  })
+}
+
+const two_images = """
+  board motor 1.4 -> 2.0 motor.bin
+  board display 5.0
+  board heater 1.0 -> 1.1 heater.bin
+  board radio 3.1
+  talk motor * display *
+  talk motor * radio *
+  talk display * heater *
+  talk display * radio *
+  talk heater * radio *
+  talk motor 1.4 heater *
+  talk motor 2.0 heater 1.1
+  talk motor * heater 0.9
+  """
+
+const mixed_fleet = """
+  # count motor display heater radio
+  40 2.0 5.0 1.1 3.1
+  1200 1.4 5.0 1.0 3.1
+
+  300 1.4 5.2 1.1 3.1  # heater replaced
+  75 1.2 5.0 0.9 2.0
+  """
+
+const heater_only = """
+  board motor 1.4
+  board display 5.0
+  board heater 1.0 -> 1.1 heater.bin
+  board radio 3.1
+  talk motor * display *
+  talk motor * heater *
+  talk motor * radio *
+  talk display * heater *
+  talk display * radio *
+  talk heater * radio *
+  """
+
+test "a fleet gets a block for each combination, and a bundle in version order" with scenarios {
+  with_fleet(two_images, mixed_fleet, () => {
+    stdout = """
+      1,200 on motor 1.4, display 5.0, heater 1.0, radio 3.1
+        Safe order: heater, motor
+        Of 267 runs in all, 67 ended on the new images, 200 on the old, and 0 were unsafe.
+      300 on motor 1.4, display 5.2, heater 1.1, radio 3.1
+        Safe order: motor
+        Of 115 runs in all, 50 ended on the new images, 65 on the old, and 0 were unsafe.
+      75 on motor 1.2, display 5.0, heater 0.9, radio 2.0
+        Safe order: motor, heater
+        Of 251 runs in all, 67 ended on the new images, 184 on the old, and 0 were unsafe.
+      40 on motor 2.0, display 5.0, heater 1.1, radio 3.1
+        Up to date
+      Machines: 1,575 to update, 40 up to date, 0 with no safe order
+
+      """
+    expect run_command("u --fleet --cuts 1 --out bundle") == CommandResult { exit_code: 0, stdout }
+
+    // Each scheme is the one that its update gets alone.
+    talks = two_images.lines()[4..].join("\n")
+    var schemes = List<u8>()
+    for boards in [
+      "motor 1.2 -> 2.0 motor.bin,display 5.0,heater 0.9 -> 1.1 heater.bin,radio 2.0",
+      "motor 1.4 -> 2.0 motor.bin,display 5.0,heater 1.0 -> 1.1 heater.bin,radio 3.1",
+      "motor 1.4 -> 2.0 motor.bin,display 5.2,heater 1.1,radio 3.1",
+    ] {
+      write_file("u/update.txt", "board {boards.replace(",", "\nboard ")}\n{talks}")
+      expect run_command("u --cuts 1 --out scheme").exit_code == 0
+      schemes.extend(read_file_bytes("scheme") else panic("it was saved"))
+    }
+
+    body = concat(["FBB1", [3, 0, 0, 0], schemes])
+    expect read_file_bytes("bundle") == concat([body, crc.crc32(0, body).le_bytes()])
+  })
+}
+
+test "if any combination has no safe order, all are reported and nothing is saved" with scenarios {
+  update = """
+    board motor 1.4 -> 2.0 motor.bin
+    board display 5.0
+    board heater 1.0 -> 1.1 heater.bin
+    board radio 3.1
+    talk motor * radio *
+    talk display * heater *
+    talk display * radio *
+    talk heater * radio *
+    talk motor * display 5.0
+    talk motor 1.4 display 4.0
+    talk motor 1.4 heater *
+    talk motor 2.0 heater 1.1
+    talk motor 1.2 heater 1.0
+    """
+  machines = """
+    900 1.4 5.0 1.0 3.1
+    7 1.2 5.0 1.0 3.1
+    5000 1.4 4.0 1.0 3.1
+    3 2.0 4.0 1.1 3.1
+    2 2.0 5.0 1.0 3.1
+    40 2.0 5.0 1.1 3.1
+    """
+  with_fleet(update, machines, () => {
+    stdout = """
+      5,000 on motor 1.4, display 4.0, heater 1.0, radio 3.1
+        No safe order
+          After the update, motor 2.0 can't talk to display 4.0.
+      900 on motor 1.4, display 5.0, heater 1.0, radio 3.1
+        Safe order: heater, motor
+        Of 267 runs in all, 67 ended on the new images, 200 on the old, and 0 were unsafe.
+      40 on motor 2.0, display 5.0, heater 1.1, radio 3.1
+        Up to date
+      7 on motor 1.2, display 5.0, heater 1.0, radio 3.1
+        No safe order
+          motor 2.0 can't talk to heater 1.0, so heater has to go before motor.
+          heater 1.1 can't talk to motor 1.2, so motor has to go before heater.
+      3 on motor 2.0, display 4.0, heater 1.1, radio 3.1
+        No safe order
+          Even before the update, motor 2.0 can't talk to display 4.0.
+      2 on motor 2.0, display 5.0, heater 1.0, radio 3.1
+        No safe order
+          Even before the update, motor 2.0 can't talk to heater 1.0.
+      Machines: 900 to update, 40 up to date, 5,012 with no safe order
+
+      """
+    stderr = "fourboards: some machines have no safe order, so nothing was changed\n"
+    expect run_command("u --fleet --cuts 1 --out scheme")
+      == CommandResult { exit_code: 1, stdout, stderr }
+    expect read_file("scheme") == "earlier"
+  })
+}
+
+test "counts are added together, and ties go by version order" with scenarios {
+  machines = """
+    5 1.10 5.0 1.1 3.1
+    2 1.9 5.0 1.1 10.0
+    5 1.9 5.0 1.1 9.0
+    3 1.9.0 5.0.0 1.1.0 10.0.0
+    999999999 1.4 5.0 1.2 3.1
+    999999999 1.4 5.0 1.2 3.1
+    999999999 1.4 5.0 1.2 3.1
+    999999999 1.4 5.0 1.2 3.1
+    999999999 1.4 5.0 1.2 3.1
+    """
+  with_fleet(heater_only, machines, () => {
+    stdout = """
+      4,999,999,995 on motor 1.4, display 5.0, heater 1.2, radio 3.1
+        Safe order: heater
+        Of 2,366 runs in all, 1,159 ended on the new images, 1,207 on the old, and 0 were unsafe.
+      5 on motor 1.9, display 5.0, heater 1.1, radio 9.0
+        Up to date
+      5 on motor 1.9, display 5.0, heater 1.1, radio 10.0
+        Up to date
+      5 on motor 1.10, display 5.0, heater 1.1, radio 3.1
+        Up to date
+      Machines: 4,999,999,995 to update, 15 up to date, 0 with no safe order
+
+      """
+    expect run_command("u --fleet") == CommandResult { exit_code: 0, stdout }
+  })
+}
+
+test "a fleet that's up to date gets an empty bundle, whatever update.txt starts on"
+    with scenarios {
+  update = heater_only.replace("talk motor * heater *", "talk motor * heater 1.1")
+  with_fleet(update, "1 1.4 5.0 1.1 3.1\n", () => {
+    stdout = """
+      1 on motor 1.4, display 5.0, heater 1.1, radio 3.1
+        Up to date
+      Machines: 0 to update, 1 up to date, 0 with no safe order
+
+      """
+    expect run_command("u --fleet --cuts 1 --out bundle") == CommandResult { exit_code: 0, stdout }
+    expect read_file_bytes("bundle") == bundle.encode([])
+  })
+}
+
+test "a bad, empty or missing fleet.txt is bad input, but only with --fleet" with scenarios {
+  machines = "# count motor display heater radio\n10 1.4 5.0 1.0 3.1\n0 1.4 5.1 1.0 3.1\n"
+  with_fleet(heater_only, machines, () => {
+    expect run_command("u --fleet")
+      == refusal("fleet.txt: line 3: 0 isn't a plain count from 1 to 999999999")
+    write_file("u/fleet.txt", "# nothing sold yet\n\n")
+    expect run_command("u --fleet") == refusal("fleet.txt: no machines are listed")
+    expect run_command("washer --fleet") == refusal("\"washer/fleet.txt\": no such file or folder")
+    expect run_command("u --cuts 1 --out u/fleet.txt").exit_code == 0
+  })
+}
+
+test "update.txt is checked before fleet.txt, even for an image that nobody needs" with scenarios {
+  with_fleet("{heater_only}\nslot heater 4096", each("10 1.4 5.0 1.1 3.1\n", "nonsense"), () => {
+    write_file("u/heater.bin", "h".repeat(3841))
+    expect run_command("u --fleet")
+      == refusal("heater.bin needs 4097 bytes, but heater's slot has 4096")
+  })
+}
+
+test "a fleet run refuses --each, and an --out that names an input" with scenarios {
+  with_fleet(heater_only, "10 1.4 5.0 1.0 3.1\n", () => {
+    result = run_command("u --fleet --each")
+    expect result.exit_code == 2 and result.stdout == ""
+    expect result.stderr.contains("--each can't be used with --fleet")
+    for file in ["fleet.txt", "update.txt", "heater.bin"] {
+      expect run_command("u --fleet --out u/./{file}") == refusal("--out would overwrite {file}")
+    }
+  })
+}
+
+test "whatever fails, the file has the old bundle or the new one" with scenarios {
+  with_fleet(heater_only, "10 1.4 5.0 1.0 3.1\n", () => {
+    check_all_or_nothing("u --fleet --cuts 1 --out scheme")
+  })
+}
+
+test "a failure to save the bundle exits with 3" with scenarios {
+  with_fleet(heater_only, "10 1.4 5.0 1.0 3.1\n", () => {
+    result = run_command("u --fleet --cuts 1 --out gone/bundle")
+    expect result.exit_code == 3 and result.stderr.contains("the bundle wasn't saved")
+  })
+}
+
+// The most common machines get a scheme that leaves out a new image, and others have no safe order.
+fn main_with_unsafe_plan() -> u8 {
+  wrong = samples.scheme_from(1, stays: [:heater])
+  later = Change { running: samples.versions(2), target: samples.versions(2) }
+  plans = [
+    Plan { machines: 2, change: samples.change, verdict: :update(wrong) },
+    Plan { machines: 1, change: later, verdict: :no_safe_order(:ring([:motor, :radio])) },
+  ]
+
+  offered = bundle.encode([wrong])
+  {
+    runs = rehearse_fleet(plans, offered, samples.contents(1), samples.table_of(none), 1)
+    save_bundle_if_safe(offered, plans, runs, "bundle")
+  } catch stop {
+    return stop.exit_code
+  }
+
+  0
+}
+
+test "an unsafe run doesn't cut a fleet's report short, and exits with 4 before 1" with scenarios {
+  scenarios.run(main_with_unsafe_plan, autostart: false, () => {
+    result = run_command("")
+    expect result.exit_code == 4 and result.stdout.contains("No safe order")
+    expect read_file("bundle") is none
   })
 }
