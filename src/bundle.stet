@@ -26,7 +26,14 @@ pub fn encode(schemes: [Scheme]) -> List<u8> {
   claim holds(result, schemes)
 
   var out = concat([magic, u32(schemes.size).le_bytes()])
-  for planned in schemes { out.extend(planned.encode()) }
+  spec head = out
+  for done, planned in schemes {
+    invariant out.size == 8 + 92 * done and out[..8] == head
+    invariant every index in 0..done { out[8 + 92 * index..][..92] == schemes[index].encode() }
+
+    out.extend(planned.encode())
+  }
+
   out.put_le32(crc.crc32(0, out))
   out
 }
@@ -34,6 +41,10 @@ pub fn encode(schemes: [Scheme]) -> List<u8> {
 // Returns none for anything but a whole bundle of whole schemes.
 pub fn decode(bytes: [u8]) -> List<Scheme>? {
   claim if result is some(schemes) { holds(bytes, schemes) }
+  claim every schemes: [Scheme] {
+    if holds(bytes, schemes) { result == schemes }
+  }
+
   claim never panics
 
   count = Int(try bytes.le32(count_at))

@@ -87,6 +87,12 @@ fn read_images(folder: Path, update: Manifest) -> Images {
     every at, new in update.new { result.described[at]?.version == new?.version }
   }
 
+  claim if succeeds {
+    every at, stated in update.slot_sizes {
+      if stated is some(slot_size) { result.contents[at].size + 256 <= slot_size }
+    }
+  }
+
   var images = Images {}
   for at, listed in update.new {
     new = listed else continue
@@ -221,7 +227,71 @@ fn save_if_safe(scheme: Scheme, scenarios: [Scenario], out: Path?) {
   }
 }
 
+// If the plan has a scheme, that went well on a machine that was offered this bundle.
+spec fn was_rehearsed(plan: Plan, bytes: [u8]) -> Bool {
+  if plan.verdict is :update(planned) {
+    any rehearsal.rehearse(rehearsed, _, change, _, _, offered) returned scenarios {
+      rehearsed == planned
+        and change == plan.change
+        and offered == bytes
+        and rehearsal.went_well(scenarios)
+    }
+  }
+}
+
+spec fn every_rehearsal_went_well() -> Bool {
+  every rehearsal.rehearse(_, _, _, _, _, _) returned scenarios { rehearsal.went_well(scenarios) }
+}
+
 fn run_fleet(options: Options) {
+  // Every listed machine is up to date, or has a safe, rehearsed scheme in the bundle that's saved.
+  claim before io.save(_, bytes) {
+    last fleet.parse returned listed
+      and last manifest.parse returned update
+      and last read_images returned images
+      and last release.plan_all returned plans
+      and bundle.holds(bytes, plans.filter_map(plan => plan.scheme()))
+      and every running, _ in listed {
+        any plan in plans {
+          plan.change.running == running
+            and plan.is_right(images.described, update.table)
+            and plan.verdict is not :no_safe_order(_)
+            and was_rehearsed(plan, bytes)
+        }
+      }
+  }
+
+  // The rehearsal goes by the table and the images that were read.
+  claim before rehearsal.rehearse(_, contents, _, table, cuts, _) {
+    last manifest.parse returned update
+      and identical(table, update.table)
+      and last read_images returned images
+      and contents == images.contents
+      and cuts == options.cuts
+  }
+
+  // An image that's too large for its slot is never planned for, reported on or rehearsed.
+  claim before release.plan_all(_, _, _) {
+    last read_images returned images and fit_stated_slots(images.contents)
+  }
+
+  claim before print(_) { release.plan_all called }
+  claim before rehearsal.rehearse(_, contents, _, _, _, _) { fit_stated_slots(contents) }
+
+  // It exits with 4 if any run was unsafe, and with 1 only if some machines have no safe order.
+  claim print failed _ or (fails Stop { exit_code: 4, .. }) == not every_rehearsal_went_well()
+  claim if fails Stop { exit_code: 1, .. } {
+    last release.plan_all returned plans and any plan in plans { plan.verdict is :no_safe_order(_) }
+  }
+
+  claim if succeeds {
+    last release.plan_all returned plans
+      and every plan in plans { plan.verdict is not :no_safe_order(_) }
+  }
+
+  claim never fails Stop { exit_code: 0, .. }
+  claim never uses files except [files.read, io.is_same_file, io.save]
+
   folder = options.folder.path()
   update = read_manifest(folder)
   images = read_images(folder, update)
@@ -244,10 +314,22 @@ fn rehearse_fleet(
   table: Table,
   cuts: CutsInARow,
 ) -> Tally {
-  var total = Tally {}
+  claim if succeeds and result.unsafe == 0 {
+    every plan in plans { was_rehearsed(plan, offered) }
+  }
+
+  claim if succeeds { (result.unsafe == 0) == every_rehearsal_went_well() }
+  claim if fails { print failed _ and fails Stop { exit_code: 3, .. } }
 
   // The sort is stable, so ties stay in version order.
-  for plan in plans.sorted_by(plan => -plan.machines) {
+  by_count = plans.sorted_by(plan => -plan.machines)
+  var total = Tally {}
+  for at, plan in by_count {
+    invariant (total.unsafe == 0) == every_rehearsal_went_well()
+    invariant if total.unsafe == 0 {
+      every earlier in by_count[..at] { was_rehearsed(earlier, offered) }
+    }
+
     print(report.plan_text(plan))
     planned = plan.scheme() else continue
     runs = rehearsal.tally(rehearsal.rehearse(planned, contents, plan.change, table, cuts, offered))
@@ -259,6 +341,8 @@ fn rehearse_fleet(
 }
 
 fn save_bundle_if_safe(offered: [u8], plans: [Plan], runs: Tally, out: Path?) {
+  claim (fails Stop { exit_code: 4, .. }) == (runs.unsafe != 0)
+
   if runs.unsafe != 0 {
     fail Stop { exit_code: 4, message: "the rehearsal went wrong, so nothing was changed" }
   }
