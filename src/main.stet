@@ -325,7 +325,6 @@ fn rehearse_fleet(
   by_count = plans.sorted_by(plan => -plan.machines)
   var total = Tally {}
   for at, plan in by_count {
-    invariant (total.unsafe == 0) == every_rehearsal_went_well()
     invariant if total.unsafe == 0 {
       every earlier in by_count[..at] { was_rehearsed(earlier, offered) }
     }

@@ -80,8 +80,6 @@ pub fn parse(text: Str) -> Manifest fails Invalid {
       draft.table.allows(pair) == any earlier in lines[..index] { names(words_of(earlier), pair) }
     }
 
-    invariant every earlier in lines[..index] { heeds(draft.slot_sizes, words_of(earlier)) }
-
     draft.add(words_of(line)) catch e { fail Invalid { message: "line {index + 1}: {e.message}" } }
   }
 

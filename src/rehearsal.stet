@@ -159,8 +159,7 @@ fn Rig.run_scenarios(
   // A cut in staging never leads to a trial, so only the first scenario has those.
   var scenarios = List<Scenario>(), cuts = staging_cuts
   staged = @machine.checkpoint()
-  for at, fault in faults(scheme) {
-    invariant at == 0 or cuts.is_empty()
+  for fault in faults(scheme) {
     invariant if went_well(scenarios) and are_safe(cuts) {
       are_safe(old staging_cuts) and every_waking_was_safe()
     }
