@@ -15,6 +15,19 @@ grep -q 'no safe order exists' err
 
 "$PROGRAM" "$examples/washer" --cuts 3 | grep -q 'and 0 were unsafe'
 
+"$PROGRAM" "$examples/washer" --fleet --out bundle > out
+grep -qx 'Machines: 1,500 to update, 40 up to date, 0 with no safe order' out
+test "$(wc -c < bundle)" -eq $((12 + 2 * 92))
+tail -c +9 bundle | head -c 92 | cmp scheme -
+
+# A million lines, in a thousand combinations that each need all four images.
+mkdir fleet
+cp "$examples"/washer/*.bin "$examples/washer/update.txt" fleet
+awk 'BEGIN { for (i = 0; i < 1000000; i++) print "999999999 1.4 5.0 1.0 0." i % 1000 }' > fleet/fleet.txt
+"$PROGRAM" fleet --fleet --cuts 1 --out bundle > out
+grep -qx 'Machines: 999,999,999,000,000 to update, 0 up to date, 0 with no safe order' out
+test "$(wc -c < bundle)" -eq $((12 + 1000 * 92))
+
 # Four images of 16 MiB, which is more than such boards have.
 mkdir large
 cp "$examples/washer/update.txt" large
