@@ -8,6 +8,7 @@ simulated NOR flash, cutting the power at every write and failing every trial bo
     stet build
     tmp/main examples/washer --out tmp/washer.scheme   # a safe order, and its rehearsal
     tmp/main examples/washer --each --cuts 1           # a line for each interruption
+    tmp/main examples/washer --fleet                   # a plan for each combination in a fleet
     tmp/main examples/deadlock                         # no safe order, and why
 
 [test/washer.out](test/washer.out) is what the first run prints. In its table of cuts, the versions
@@ -15,9 +16,10 @@ are what the boards wake up on, and the last column counts how it ends when the 
 
 | Option | |
 |-|-|
-| `--out FILE` | Save the scheme, if there's a safe order and every rehearsed run was safe. |
+| `--out FILE` | Save the scheme, if there's a safe order and every rehearsed run was safe. With `--fleet`, save the bundle. |
 | `--cuts N` | Rehearse up to N cuts in a row, from 1 to 6. The default is 2. 3 takes seconds, and 4 a minute. |
 | `--each` | List each first cut on its own line, for the failed trials too. |
+| `--fleet` | Plan for each combination in fleet.txt. It can't be used with `--each`. |
 
 It exits with 1 if there's no safe order, 2 for bad input, 3 if output couldn't be written, and 4 if
 the rehearsal found an unsafe run. Four images of 1 MiB take 0.2 s, and four of 16 MiB take 3 s. It
@@ -39,6 +41,31 @@ zero, and a multiple of 4096 from 4096 to 4294967296. An image needs its own siz
 page, and one that doesn't fit is bad input. **Without a `slot` line the size isn't checked,** so an
 image that's too large for the real board can be called safe.
 
+## A fleet
+With `--fleet`, the folder also has a fleet.txt. Each line is a count of machines, from 1 to 999999999
+in plain digits, and then their motor, display, heater and radio versions. Versions, spacing and
+comments are as in update.txt, and lines with the same combination are added together.
+
+    1200 1.4 5.0 1.0 3.1
+
+update.txt is checked first, and its starting combination is planned only if fleet.txt lists it. In each
+combination, a board gets its new image unless it already runs that version, and the others stay as
+they are. The order, the scheme and the rehearsal are those that this update would get alone. A
+combination that needs no image is up to date if its boards can all talk, and otherwise has no safe order.
+
+The report has a block for each combination, most machines first. Ties go by version order, which is
+by motor, display, heater and then radio, lowest first. After the whole report, the command exits with
+4 if any run was unsafe, or else with 1 if any combination has no safe order, and then saves nothing.
+
+`--out` saves one bundle for all the machines, with the schemes in version order of their starting
+combinations (src/bundle.stet). Each rehearsed machine is offered the whole bundle. The main board asks
+its boards, and takes the scheme that starts on their four versions. It refuses before any write if the
+bundle is damaged, a board is silent or not exactly one scheme matches, and for any reason that it would
+refuse that scheme alone. From there, the update goes as below.
+
+With the washer's images, 1,000 combinations take a minute, or 2 s with `--cuts 1`, and 15,000 take 40 s
+with `--cuts 1`. They're rehearsed one at a time, so large images need no more memory than in one update.
+
 ## How an update goes
 **The table has to reach the machine first.** The scheme doesn't carry it. The main board refuses an
 update, before any write, unless the table that its Start button uses allows the starting combination
@@ -58,8 +85,8 @@ nothing is tried, switched, erased or marked. The update goes on at a power-up w
 
 Each step is recorded by a one-byte mark. The formats are at the top of src/scheme.stet,
 src/journal.stet, src/progress.stet and src/bootloader.stet. The main board's code is
-src/staging.stet, src/updater.stet, src/roll_call.stet and src/wash.stet, and src/machine.stet
-simulates the hardware.
+src/staging.stet, src/bundle.stet, src/updater.stet, src/roll_call.stet and src/wash.stet, and
+src/machine.stet simulates the hardware.
 
 ## What's proved
 - **The table** allows a pair of versions exactly when a `talk` line names it, either way round.
@@ -71,6 +98,14 @@ simulates the hardware.
 - **An order** that's found works at the start, at the end and after each switch. If none is found, no
   order of the four boards does, and no file is saved. A scheme that's saved is the one that was
   rehearsed, and it carries out a safe order for the versions and the table that were read.
+- **A bundle is saved** only if every combination that was read from fleet.txt already has the new
+  versions and can all talk, or has a scheme in the bundle that takes it to them in a safe order. That
+  scheme's rehearsal went well, on a machine that was offered the very bytes that are saved. No line's
+  combination is lost in reading. A combination is said to have no safe order only if it has none.
+- **A machine that's offered a bundle** stages a scheme only if the bundle is whole, all four boards have
+  answered with the versions that the scheme starts on, and no other scheme in it starts on those. It
+  writes only by staging that one scheme, so all that's said of staging here applies. That it does take
+  its scheme is only tested, and checked in each rehearsal.
 - **An outdated table.** Staging writes nothing unless the table that it's given allows the starting
   combination and the one after each switch, and never blames a table that does. The rehearsal gives
   the same table to staging and to the Start button.
@@ -109,12 +144,15 @@ simulates the hardware.
   the end, and the main board finishes with the boards all new or all old. With no cut and no fault
   that has to be all new, and with a flawed image all old. If any run is unsafe, nothing is saved, and
   the command fails: with 4, once its report is printed.
-- **The formats.** A scheme and every history of marks read back as written, and impossible marks are
-  refused. No bytes can crash the readers of a scheme, a slot, a selector or the marks.
+- **The formats.** A scheme, a bundle and every history of marks read back as written, and impossible
+  marks are refused. So is a bundle with a wrong size or checksum, or with a scheme that can't be read.
+  No bytes can crash the readers of a scheme, a bundle, a slot, a selector or the marks.
 
 ## What's only tested
 - Reading the `board` lines and their images, which `slot` lines are refused, and the messages for bad
   input.
+- Reading and adding up a fleet's counts, and the order of its blocks and of a bundle's schemes. That a
+  combination gets the same scheme and the same rehearsal as it would alone.
 - That a damaged scheme in the journal is noticed, which is tried with each single bit flipped. Two
   kinds of damage can't be told from a cut while the journal is opened, and count as no journal: a
   scheme and its seal wiped wholly blank, and a damaged one beside marks that are blank or finished.
@@ -127,5 +165,5 @@ simulates the hardware.
 
 ## What's checked on each run
 The rehearsal checks that your whole update, staging included, survives three patterns of torn bits.
-It panics if a write crosses a page, or programs flash that isn't blank. Nothing here has run on real
-hardware.
+It panics if a write crosses a page, or programs flash that isn't blank, or if a machine doesn't take
+its own scheme from the bundle. Nothing here has run on real hardware.
