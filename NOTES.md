@@ -1,7 +1,11 @@
 # Notes
 
 ## Open questions about the spec
-None.
+- **What should happen if there are safe orders, but none ends on the board that `last` names?** The
+  ticket says that it switches last, but that would break rule 2, and "No safe order" would break rule 5.
+  So the line has no effect on that update or combination, and a warning on standard error says why.
+  The command still exits with 0 and saves, so **that board then switches before some other.** Would you
+  rather have it refuse, with a message of its own? examples/washer with `last display` is such a case.
 
 ## Rules that must always hold
 1. My machine never starts a wash with an incompatible pair of boards.
@@ -16,6 +20,8 @@ None.
 9. An image that doesn't fit its stated slot is never called safe.
 10. A bundle is saved only if every listed machine is up to date, or has a safe, rehearsed scheme in it.
 11. A machine only ever takes the scheme that was made for its own four versions.
+12. The order that I'm shown is the one that's rehearsed and saved.
+13. An update with no `last` line gets the same report, scheme and bundle as before there was such a line.
 
 ## Other rules
 - The main board is a fifth board, which keeps the journal and the table, and isn't updated itself.
@@ -49,7 +55,8 @@ None.
 - update.txt has to give at least one board a new image. That may be a lower version, but not the same
   one. In a fleet too, a board that runs a higher version than the new image gets that image.
 - An image has from 1 byte to 4 GiB less one. Its name has no space or `#`, and is inside the folder.
-- Of several safe orders, the one that's chosen comes first by motor, display, heater, radio.
+- Of several safe orders, the one that's chosen comes first by motor, display, heater, radio. If `last`
+  names a board that gets a new image, and any safe order ends on it, the choice is among those that do.
 - `--out` may not name one of the inputs. fleet.txt is one only with `--fleet`.
 - A fleet run checks every image that update.txt names, even one that no listed machine needs.
 - A line of fleet.txt that isn't UTF-8 is bad input, even if it's a comment.
