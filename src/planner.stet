@@ -19,6 +19,8 @@ pub type Obstacle =
   | target_conflict(Conflict)
   | ring(List<Board>)  // Each has to wait for the next, and the last for the first.
 
+pub fn Change.updates(self, board: Board) -> Bool { @target[Int(board)] != @running[Int(board)] }
+
 // What the boards run once the first `count` of them have switched.
 pub fn Change.after(self, order: Order, count: Int) -> Combination {
   require 0 <= count <= board_count
@@ -38,19 +40,35 @@ pub spec fn is_safe(order: Order, change: Change, table: Table) -> Bool {
     and every count in 0..=board_count { table.works(change.after(order, count)) }
 }
 
-// Tries every order, and returns the first that's safe.
-pub fn find_order(change: Change, table: Table) -> Order? {
+// Returns the first safe order that ends on `last_board`. If that board gets no new image, or no
+// safe order ends on it, it's just the first safe order.
+pub fn find_order(change: Change, table: Table, last_board: Board? = none) -> Order? {
   claim if result is some(order) { is_safe(order, change, table) }
   claim if result is none {
     every order: Order { not is_safe(order, change, table) }
   }
 
+  if last_board is some(board)
+      and change.updates(board)
+      and first_safe_order(change, table, board) is some(order) {
+    return order
+  }
+
+  first_safe_order(change, table, none)
+}
+
+// Tries every order, or just those that end on a given board.
+fn first_safe_order(change: Change, table: Table, ends_on: Board?) -> Order? {
   for rank in 0..sequence_count {
     invariant every order: Order {
-      if rank_of(order) < rank { not is_safe(order, change, table) }
+      if rank_of(order) < rank and (ends_on is none or ends_on == order[3]) {
+        not is_safe(order, change, table)
+      }
     }
 
-    if check_order(sequence_at(rank), change, table) { return sequence_at(rank) }
+    order = sequence_at(rank)
+    if ends_on is some(board) and order[board_count - 1] != board { continue }
+    if check_order(order, change, table) { return order }
   }
 
   none
