@@ -159,13 +159,13 @@ fn run(options: Options) {
   }
 
   // The search and the rehearsal both go by the versions and the table that were read.
-  claim before planner.find_order(change, table) { were_read(change, table) }
+  claim before planner.find_order(change, table, _) { were_read(change, table) }
   claim before rehearsal.rehearse(_, _, change, table, cuts) {
     were_read(change, table) and cuts == options.cuts
   }
 
   // An image that's too large for its slot is never planned for, reported on or rehearsed.
-  claim before planner.find_order(_, _) {
+  claim before planner.find_order(_, _, _) {
     last read_images returned images and fit_stated_slots(images.contents)
   }
 
@@ -175,7 +175,7 @@ fn run(options: Options) {
   // It exits with 1 only if there's no safe order, and with 0 only after a rehearsal that went
   // well.
   claim if fails Stop { exit_code: 1, .. } { planner.find_order returned none }
-  claim after planner.find_order(_, _) returned none {
+  claim after planner.find_order(_, _, _) returned none {
     print failed _ or fails Stop { exit_code: 1, .. }
   }
 
@@ -198,7 +198,7 @@ fn run(options: Options) {
   }
 
   change = Change { running: update.running, target: update.target() }
-  order = planner.find_order(change, update.table) else {
+  order = planner.find_order(change, update.table, update.last_board) else {
     obstacle = planner.find_obstacle(change, update.table) else panic("something is in the way")
     print("No safe order\n{report.obstacle_text(obstacle, change)}")
     fail Stop { exit_code: 1, message: "no safe order exists, so nothing was changed" }

@@ -282,7 +282,9 @@ fn with_fleet(update: Str, machines: Str, scene: fn()) {
     write_file("u/update.txt", update)
     write_file("u/fleet.txt", machines)
     write_file("u/motor.bin", "m".repeat(300))
+    write_file("u/display.bin", "d".repeat(20))
     write_file("u/heater.bin", "h".repeat(10))
+    write_file("u/radio.bin", "r".repeat(5))
     scene()
   })
 }
@@ -529,5 +531,201 @@ test "an unsafe run doesn't cut a fleet's report short, and exits with 4 before 
     result = run_command("")
     expect result.exit_code == 4 and result.stdout.contains("No safe order")
     expect read_file("bundle") is none
+  })
+}
+
+const four_images = """
+  board motor 1.4 -> 2.0 motor.bin
+  board display 5.0 -> 5.1 display.bin
+  board heater 1.0 -> 1.1 heater.bin
+  board radio 3.1 -> 4.0 radio.bin
+  talk motor * display *
+  talk motor * heater *
+  talk motor * radio *
+  talk display * heater *
+  talk display * radio *
+  talk heater * radio *
+  """
+
+// The boards of the scheme that was saved in a file, in switching order.
+fn saved_order(file: Str) -> List<Board>? {
+  saved = try scheme.decode(try read_file_bytes(file))
+  saved.steps.map(step => step.board)
+}
+
+test "the board that a last line names is shown, rehearsed and saved last" with scenarios {
+  with_fleet("{four_images}\nlast display", "", () => {
+    stdout = """
+      Safe order
+        1. motor 1.4 -> 2.0
+        2. heater 1.0 -> 1.1
+        3. radio 3.1 -> 4.0
+        4. display 5.0 -> 5.1
+
+      Boot journal scheme: 92 bytes, with 17 one-byte marks to record progress
+        46424a31000100040000000200000000002c01000076f4381802010000000000
+        0100010000000a000000c84aa8660303000100000004000000000005000000ff
+        9b71700105000000000005000100000014000000a9bdde088e322e61
+
+        last confirmed  to continue           to retreat
+        nothing         try motor             restore motor
+        motor           try heater            restore heater, motor
+        heater          try radio             restore radio, heater, motor
+        radio           try display           restore display, radio, heater, motor
+        display         erase the old images  never
+        The main board retreats if a trial fails, or is cut short 2 times.
+        It also retreats if a confirmed board stops answering.
+
+      Power cuts when every trial passes, and the versions that wake up
+           cuts  during               motor  display  heater  radio  main board  ends on  if cut again
+           1-16  staging motor        1.4    5.0      1.0     3.1    is idle     all old  -
+          17-28  staging heater       1.4    5.0      1.0     3.1    is idle     all old  -
+          29-40  staging radio        1.4    5.0      1.0     3.1    is idle     all old  -
+          41-52  staging display      1.4    5.0      1.0     3.1    is idle     all old  -
+          53-68  opening the journal  1.4    5.0      1.0     3.1    is idle     all old  -
+          69-81  trying motor         1.4    5.0      1.0     3.1    continues   all new  -
+          82-85  trying motor         2.0    5.0      1.0     3.1    continues   all new  -
+          86-98  trying heater        2.0    5.0      1.0     3.1    continues   all new  -
+         99-102  trying heater        2.0    5.0      1.1     3.1    continues   all new  -
+        103-115  trying radio         2.0    5.0      1.1     3.1    continues   all new  -
+        116-119  trying radio         2.0    5.0      1.1     4.0    continues   all new  -
+        120-132  trying display       2.0    5.0      1.1     4.0    continues   all new  -
+        133-136  trying display       2.0    5.1      1.1     4.0    continues   all new  -
+        137-144  erasing old motor    2.0    5.1      1.1     4.0    continues   all new  -
+        145-152  erasing old heater   2.0    5.1      1.1     4.0    continues   all new  -
+        153-160  erasing old radio    2.0    5.1      1.1     4.0    continues   all new  -
+        161-165  erasing old display  2.0    5.1      1.1     4.0    continues   all new  -
+        166-168  erasing old display  2.0    5.1      1.1     4.0    is idle     all new  -
+
+      Failed trial boots
+        failed trial boot            ends on  with power cuts too
+        motor fails its self-test    all old  13 old
+        motor trips the power        all old  18 old
+        heater fails its self-test   all old  42 old
+        heater trips the power       all old  47 old
+        radio fails its self-test    all old  71 old
+        radio trips the power        all old  76 old
+        display fails its self-test  all old  100 old
+        display trips the power      all old  105 old
+
+      With no cut and no failed trial, the boards end on all new.
+      Of 649 runs in all, 101 ended on the new images, 548 on the old, and 0 were unsafe.
+
+      """
+    expect run_command("u --cuts 1 --out scheme") == CommandResult { exit_code: 0, stdout }
+    expect saved_order("scheme") == [:motor, :heater, :radio, :display]
+  })
+}
+
+test "the last board goes after one that stays, and the others still wait for each other"
+    with scenarios {
+  update = """
+    last motor  # once the others have confirmed
+    board motor 1.4 -> 2.0 motor.bin
+    board display 5.0 -> 5.1 display.bin
+    board heater 1.0 -> 1.1 heater.bin
+    board radio 3.1
+    talk motor * display *
+    talk motor * heater *
+    talk motor * radio *
+    talk display * radio *
+    talk heater * radio *
+    talk display 5.0 heater *
+    talk display 5.1 heater 1.1
+    """
+  with_fleet(update, "", () => {
+    stdout = """
+      Safe order
+        1. heater 1.0 -> 1.1
+        2. display 5.0 -> 5.1
+        3. radio stays on 3.1
+        4. motor 1.4 -> 2.0
+
+      Boot journal scheme: 92 bytes, with 17 one-byte marks to record progress
+        46424a31020100000000000100010000000a000000c84aa86601050000000000
+        05000100000014000000a9bdde08030300010000000000000000000000000000
+        000000000100040000000200000000002c01000076f438184aa6c154
+
+        last confirmed  to continue           to retreat
+        nothing         try heater            restore heater
+        heater          try display           restore display, heater
+        display         try motor             restore motor, display, heater
+        motor           erase the old images  never
+        The main board retreats if a trial fails, or is cut short 2 times.
+        It also retreats if a confirmed board stops answering.
+
+      Power cuts when every trial passes, and the versions that wake up
+           cuts  during               motor  display  heater  radio  main board  ends on  if cut again
+           1-12  staging heater       1.4    5.0      1.0     3.1    is idle     all old  -
+          13-24  staging display      1.4    5.0      1.0     3.1    is idle     all old  -
+          25-40  staging motor        1.4    5.0      1.0     3.1    is idle     all old  -
+          41-56  opening the journal  1.4    5.0      1.0     3.1    is idle     all old  -
+          57-69  trying heater        1.4    5.0      1.0     3.1    continues   all new  -
+          70-73  trying heater        1.4    5.0      1.1     3.1    continues   all new  -
+          74-86  trying display       1.4    5.0      1.1     3.1    continues   all new  -
+          87-90  trying display       1.4    5.1      1.1     3.1    continues   all new  -
+          91-94  passing over radio   1.4    5.1      1.1     3.1    continues   all new  -
+         95-107  trying motor         1.4    5.1      1.1     3.1    continues   all new  -
+        108-111  trying motor         2.0    5.1      1.1     3.1    continues   all new  -
+        112-119  erasing old heater   2.0    5.1      1.1     3.1    continues   all new  -
+        120-127  erasing old display  2.0    5.1      1.1     3.1    continues   all new  -
+        128-131  passing over radio   2.0    5.1      1.1     3.1    continues   all new  -
+        132-136  erasing old motor    2.0    5.1      1.1     3.1    continues   all new  -
+        137-139  erasing old motor    2.0    5.1      1.1     3.1    is idle     all new  -
+
+      Failed trial boots
+        failed trial boot            ends on  with power cuts too
+        heater fails its self-test   all old  13 old
+        heater trips the power       all old  18 old
+        display fails its self-test  all old  42 old
+        display trips the power      all old  47 old
+        motor fails its self-test    all old  79 old
+        motor trips the power        all old  84 old
+
+      With no cut and no failed trial, the boards end on all new.
+      Of 429 runs in all, 84 ended on the new images, 345 on the old, and 0 were unsafe.
+
+      """
+    expect run_command("u --cuts 1 --out scheme") == CommandResult { exit_code: 0, stdout }
+    expect saved_order("scheme") == [:heater, :display, :radio, :motor]
+  })
+}
+
+test "a last line for a board that gets no image changes nothing" with scenarios {
+  with_fleet(heater_only, "", () => {
+    plain = run_command("u --cuts 1 --out plain")
+    write_file("u/update.txt", "{heater_only}\nlast {each("motor", "display", "radio")}")
+    expect run_command("u --cuts 1 --out scheme") == plain
+    expect read_file_bytes("scheme") == read_file_bytes("plain")
+    expect saved_order("scheme") == [:motor, :display, :heater, :radio]
+    expect plain.stdout.contains("Of 143 runs in all, 50 ended on the new images, 93 on the old")
+  })
+}
+
+test "a last line doesn't change why there's no safe order" with scenarios {
+  deadlock = "talk motor 1.4 heater 1.0\ntalk motor 2.0 heater 1.1"
+  with_fleet("last display\n{four_images.replace("talk motor * heater *", deadlock)}", "", () => {
+    stdout = """
+      No safe order
+        motor 2.0 can't talk to heater 1.0, so heater has to go before motor.
+        heater 1.1 can't talk to motor 1.4, so motor has to go before heater.
+
+      """
+    stderr = "fourboards: no safe order exists, so nothing was changed\n"
+    expect run_command("u --cuts 1") == CommandResult { exit_code: 1, stdout, stderr }
+  })
+}
+
+test "a bad or second last line is bad input" with scenarios {
+  with_fleet(heater_only, "10 1.4 5.0 1.0 3.1\n", () => {
+    for (update, message) in [
+      ("last heater\n{heater_only}\nlast heater", "line 12: there are two last lines"),
+      ("\n\n\n\nlast drum\n{heater_only}", "line 5: drum isn't motor, display, heater or radio"),
+      ("\n\n\n\n\nlast heater radio\n{heater_only}", "line 6: expected last NAME"),
+    ] {
+      write_file("u/update.txt", update)
+      expect run_command("u --cuts 1") == refusal("update.txt: {message}")
+      expect run_command("u --cuts 1 --fleet") == refusal("update.txt: {message}")
+    }
   })
 }

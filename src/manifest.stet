@@ -4,6 +4,7 @@
 //   board radio 3.1                    # stays as it is
 //   talk motor 2.0 radio 3.1           # * stands for any version
 //   slot motor 65536                   # each of its two slots has this many bytes
+//   last display                       # switches after all the others
 import ./boards { Board, Combination, Version, board_count }
 import ./compatibility { Pair, Side, Table }
 import ./flash { sector_size }
@@ -19,6 +20,7 @@ pub data Manifest {
   running: Combination,
   new: [NewImage?; board_count],
   slot_sizes: [SlotSize?; board_count],
+  last_board: Board?,
   table: Table,
 }
 
@@ -29,6 +31,7 @@ type Draft {
   running: [Version?; board_count] = [none; board_count],
   new: [NewImage?; board_count] = [none, none, none, none],
   slot_sizes: [SlotSize?; board_count] = [none; board_count],
+  last_board: Board? = none,
   table: Table = Table.new(),
 }
 
@@ -89,7 +92,13 @@ pub fn parse(text: Str) -> Manifest fails Invalid {
   }
 
   if draft.new.all(image => image is none) { fail Invalid { message: "no board has a new image" } }
-  Manifest { running, new: draft.new, slot_sizes: draft.slot_sizes, table: draft.table }
+  Manifest {
+    running,
+    new: draft.new,
+    slot_sizes: draft.slot_sizes,
+    last_board: draft.last_board,
+    table: draft.table,
+  }
 }
 
 fn Draft.add(edit self, words: [Str]) {
@@ -118,7 +127,9 @@ fn Draft.add(edit self, words: [Str]) {
     ["talk", ..] => fail Invalid { message: "expected talk NAME VERSION NAME VERSION" }
     ["slot", name, bytes] => @add_slot(parse_board(name), parse_slot_size(bytes))
     ["slot", ..] => fail Invalid { message: "expected slot NAME BYTES" }
-    else => fail Invalid { message: "a line begins with board, talk or slot" }
+    ["last", name] => @add_last(parse_board(name))
+    ["last", ..] => fail Invalid { message: "expected last NAME" }
+    else => fail Invalid { message: "a line begins with board, talk, slot or last" }
   }
 }
 
@@ -137,6 +148,11 @@ fn Draft.add_talk(edit self, a: Side, b: Side) {
 fn Draft.add_slot(edit self, board: Board, size: SlotSize) {
   if @slot_sizes[Int(board)] is not none { fail Invalid { message: "{board} has two slot lines" } }
   @slot_sizes[Int(board)] = size
+}
+
+fn Draft.add_last(edit self, board: Board) {
+  if @last_board is not none { fail Invalid { message: "there are two last lines" } }
+  @last_board = board
 }
 
 fn parse_board(name: Str) -> Board {

@@ -39,7 +39,7 @@ fn complaint(text: Str) -> Text {
 }
 
 test "each mistake is named, with its line" {
-  expect complaint("\nwash") == "line 2: a line begins with board, talk or slot"
+  expect complaint("\nwash") == "line 2: a line begins with board, talk, slot or last"
   expect complaint("board pump 1.0") == "line 1: pump isn't motor, display, heater or radio"
   expect complaint("board motor *") == "line 1: * isn't a version such as 1.4 or 1.4.2"
   expect complaint("board motor 1.0 -> 2.0")
@@ -73,5 +73,26 @@ test "any other slot line is refused, with its line" {
   for bytes in "0 2048 5000 04096 +4096 -4096 4_096 4096.0 0x1000 4K 4294971392 18446744073709555712".words() {
     expect complaint("slot motor 8192\nslot heater {bytes}")
       == "line 2: {bytes} isn't a plain multiple of 4096 from 4096 to 4294967296"
+  }
+}
+
+test "a last line may come anywhere, and name any board" {
+  board = each(Board.all)
+  expect parse("last {board}\n{boards_text}").last_board == board
+  expect parse("{boards_text} \tlast  {board}# not last radio\r\n").last_board == board
+  expect parse("{boards_text}# last {board}").last_board is none
+}
+
+test "any other last line is refused, with its line" {
+  for line in ["last", "last # heater", "last heater radio", "last heater heater"] {
+    expect complaint("\n{line}") == "line 2: expected last NAME"
+  }
+
+  for name in ["drum", "Motor", "*"] {
+    expect complaint("last {name}") == "line 1: {name} isn't motor, display, heater or radio"
+  }
+
+  for second in Board.all {
+    expect complaint("last heater\n\nlast {second}") == "line 3: there are two last lines"
   }
 }
