@@ -271,7 +271,7 @@ fn run_fleet(options: Options) {
   }
 
   // An image that's too large for its slot is never planned for, reported on or rehearsed.
-  claim before release.plan_all(_, _, _) {
+  claim before release.plan_all(_, _, _, _) {
     last read_images returned images and fit_stated_slots(images.contents)
   }
 
@@ -299,7 +299,7 @@ fn run_fleet(options: Options) {
     refuse_to_overwrite_input(out.path(), folder, update, [manifest_name, fleet_name])
   }
 
-  plans = release.plan_all(read_fleet(folder), images.described, update.table)
+  plans = release.plan_all(read_fleet(folder), images.described, update.table, update.last_board)
   offered = bundle.encode(plans.filter_map(plan => plan.scheme()))
   runs = rehearse_fleet(plans, offered, images.contents, update.table, options.cuts)
   print(report.machines_text(plans))

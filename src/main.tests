@@ -729,3 +729,55 @@ test "a bad or second last line is bad input" with scenarios {
     }
   })
 }
+
+// The boards of each scheme in the bundle that was saved in a file, in switching order.
+fn saved_orders(file: Str) -> List<List<Board>>? {
+  saved = try bundle.decode(try read_file_bytes(file))
+  saved.map(planned => planned.steps.map(step => step.board))
+}
+
+test "a last line applies to each of a fleet's combinations by itself" with scenarios {
+  update = """
+    board motor 1.4 -> 2.0 motor.bin
+    board display 5.0 -> 5.1 display.bin
+    board heater 1.0 -> 1.1 heater.bin
+    board radio 3.1
+    last display
+    talk motor * display *
+    talk motor * radio *
+    talk display * heater *
+    talk display * radio *
+    talk heater * radio *
+    talk motor 1.4 heater *
+    talk motor 2.0 heater 1.1
+    """
+  machines = """
+    1200 1.4 5.0 1.0 3.1
+    300 1.4 5.1 1.0 3.1
+    75 1.4 4.0 1.1 2.0
+    40 2.0 5.1 1.1 3.1
+    """
+  with_fleet(update, machines, () => {
+    stdout = """
+      1,200 on motor 1.4, display 5.0, heater 1.0, radio 3.1
+        Safe order: heater, motor, display
+        Of 429 runs in all, 84 ended on the new images, 345 on the old, and 0 were unsafe.
+      300 on motor 1.4, display 5.1, heater 1.0, radio 3.1
+        Safe order: heater, motor
+        Of 267 runs in all, 67 ended on the new images, 200 on the old, and 0 were unsafe.
+      75 on motor 1.4, display 4.0, heater 1.1, radio 2.0
+        Safe order: motor, display
+        Of 267 runs in all, 67 ended on the new images, 200 on the old, and 0 were unsafe.
+      40 on motor 2.0, display 5.1, heater 1.1, radio 3.1
+        Up to date
+      Machines: 1,575 to update, 40 up to date, 0 with no safe order
+
+      """
+    expect run_command("u --fleet --cuts 1 --out bundle") == CommandResult { exit_code: 0, stdout }
+    expect saved_orders("bundle") == [
+      [:motor, :heater, :radio, :display],
+      [:heater, :motor, :radio, :display],
+      [:display, :heater, :motor, :radio],  // It already runs the new display.
+    ]
+  })
+}

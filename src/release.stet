@@ -1,5 +1,5 @@
 // Plans one set of new images for each combination in a fleet.
-import ./boards { Combination, board_count }
+import ./boards { Board, Combination, board_count }
 import ./compatibility { Table }
 import ./fleet { Fleet }
 import ./image { Image }
@@ -39,14 +39,22 @@ pub spec fn Plan.is_right(self, images: [Image?; board_count], table: Table) -> 
 }
 
 // Returns the plans in version order. `images` is in the order of `Board.all`.
-pub fn plan_all(fleet: Fleet, images: [Image?; board_count], table: Table) -> List<Plan> {
+pub fn plan_all(
+  fleet: Fleet,
+  images: [Image?; board_count],
+  table: Table,
+  last_board: Board? = none,
+) -> List<Plan> {
   claim every plan in result { plan.is_right(images, table) }
   claim result.size == fleet.size and every running, machines in fleet {
     any plan in result { plan.change.running == running and plan.machines == machines }
   }
 
   var plans = List<Plan>()
-  for running, machines in fleet { plans.push(plan_one(running, machines, images, table)) }
+  for running, machines in fleet {
+    plans.push(plan_one(running, machines, images, table, last_board))
+  }
+
   plans.sort_by(plan => plan.change.running)
   plans
 }
@@ -56,6 +64,7 @@ fn plan_one(
   machines: Int,
   images: [Image?; board_count],
   table: Table,
+  last_board: Board? = none,
 ) -> Plan {
   claim result.change.running == running and result.machines == machines
   claim result.is_right(images, table)
@@ -69,7 +78,7 @@ fn plan_one(
   }
 
   change = Change { running, target }
-  verdict: Verdict = match planner.find_order(change, table) {
+  verdict: Verdict = match planner.find_order(change, table, last_board) {
     none =>
       :no_safe_order(planner.find_obstacle(change, table) else panic("something is in the way"))
     some(_) if target == running => :up_to_date
