@@ -128,6 +128,13 @@ fn print(text: Str) {
   io.write_stdout(text) catch e { fail Stop { exit_code: 3, message: "output was lost: {e}" } }
 }
 
+// `change` has a safe order. The report keeps its form, so this goes to standard error.
+fn warn_if_not_last(change: Change, update: Manifest) {
+  board = update.last_board else return
+  warning = report.not_last_text(board, change, update.table) else return
+  io.print_error("fourboards: warning: {warning}")
+}
+
 spec fn were_read(change: Change, table: Table) -> Bool {
   last manifest.parse returned update
     and identical(table, update.table)
@@ -210,6 +217,7 @@ fn run(options: Options) {
 
   scenarios = rehearsal.rehearse(scheme, images.contents, change, update.table, options.cuts)
   print(report.rehearsal_text(scenarios, scheme, options.each))
+  warn_if_not_last(change, update)
   save_if_safe(scheme, scenarios, options.out?.path())
 }
 
@@ -303,6 +311,10 @@ fn run_fleet(options: Options) {
   offered = bundle.encode(plans.filter_map(plan => plan.scheme()))
   runs = rehearse_fleet(plans, offered, images.contents, update.table, options.cuts)
   print(report.machines_text(plans))
+  for plan in plans {
+    if plan.verdict is :update(_) { warn_if_not_last(plan.change, update) }
+  }
+
   save_bundle_if_safe(offered, plans, runs, options.out?.path())
 }
 

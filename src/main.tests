@@ -781,3 +781,35 @@ test "a last line applies to each of a fleet's combinations by itself" with scen
     ]
   })
 }
+
+test "a board that can't go last keeps its safe place, with a warning" with scenarios {
+  with_tool(() => {
+    plain = run_command("washer --cuts 1 --out plain")
+    write_file("washer/update.txt", "last display\n{washer}")
+    stderr = "fourboards: warning: display doesn't switch last on "
+      + "motor 1.4, display 5.0, heater 1.0, radio 3.1, since motor 2.0 can't talk to display 5.0\n"
+    expect run_command("washer --cuts 1 --out scheme")
+      == CommandResult { exit_code: 0, stdout: plain.stdout, stderr }
+    expect read_file_bytes("scheme") == read_file_bytes("plain")
+  })
+}
+
+test "in a fleet, only a combination in which it can't go last gets the warning" with scenarios {
+  with_fleet("{two_images}\nlast heater", mixed_fleet, () => {
+    result = run_command("u --fleet --cuts 1 --out bundle")
+    expect result.exit_code == 0
+    expect result.stderr
+      == "fourboards: warning: heater doesn't switch last on "
+        + "motor 1.4, display 5.0, heater 1.0, radio 3.1, since motor 2.0 can't talk to heater 1.0\n"
+    expect saved_orders("bundle") == [
+      [:motor, :display, :radio, :heater],
+      [:display, :heater, :motor, :radio],
+      [:motor, :display, :heater, :radio],
+    ]
+
+    // Nor does one that has no safe order.
+    write_file("u/fleet.txt", "7 1.2 5.0 1.0 3.1")
+    expect run_command("u --fleet --cuts 1").stderr
+      == "fourboards: some machines have no safe order, so nothing was changed\n"
+  })
+}

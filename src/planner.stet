@@ -34,6 +34,13 @@ pub fn Change.after(self, order: Order, count: Int) -> Combination {
   versions
 }
 
+// What the boards run once all but this one have switched.
+pub fn Change.all_but(self, board: Board) -> Combination {
+  var versions = @target
+  versions[Int(board)] = @running[Int(board)]
+  versions
+}
+
 // Every board has a turn, and the boards can all talk at the start and after each turn.
 pub spec fn is_safe(order: Order, change: Change, table: Table) -> Bool {
   (every board: Board { order.has(board) })

@@ -2,7 +2,7 @@
 import codec
 import unicode { Align }
 import ./boards { Board, Combination }
-import ./compatibility { Conflict }
+import ./compatibility { Conflict, Table }
 import ./machine { Area, Fault }
 import ./planner { Change, Obstacle, Order }
 import ./progress { Action }
@@ -38,10 +38,17 @@ pub fn obstacle_text(obstacle: Obstacle, change: Change) -> Text {
   }
 }
 
+// For a change that has a safe order, says why none ends on this board, if that's so.
+pub fn not_last_text(board: Board, change: Change, table: Table) -> Text? {
+  versions = change.all_but(board)
+  pair = try table.find_conflict(versions)
+  "{board} doesn't switch last on {combination_text(change.running)}, "
+    + "since {conflict_text(pair, versions)}"
+}
+
 // A combination's block in a fleet's report, apart from its line on runs.
 pub fn plan_text(plan: Plan) -> Text {
-  versions = Board.all.map(board => firmware(board, plan.change.running))
-  var text = "{plan.machines.with_commas()} on {versions.join(", ")}\n"
+  var text = "{plan.machines.with_commas()} on {combination_text(plan.change.running)}\n"
   match plan.verdict {
     :up_to_date => text.add("  Up to date\n")
     :update(planned) => text.add("  Safe order: {updated_names(planned).join(", ")}\n")
@@ -71,6 +78,10 @@ pub fn machines_text(plans: [Plan]) -> Text {
 // The boards that get an image, in switching order.
 fn updated_names(planned: Scheme) -> List<Text> {
   planned.steps.filter(step => step.new is not none).map(step => "{step.board}")
+}
+
+fn combination_text(versions: Combination) -> Text {
+  Board.all.map(board => firmware(board, versions)).join(", ")
 }
 
 fn conflict_text(pair: Conflict, versions: Combination) -> Text {
