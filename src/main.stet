@@ -165,6 +165,13 @@ fn run(options: Options) {
       and planner.carries_out(planned, order, change)
   }
 
+  // It's the order that update.txt asks for, with or without a last line.
+  claim before rehearsal.rehearse(_, _, change, table, _) {
+    last manifest.parse returned update
+      and last planner.find_order returned some(order)
+      and planner.is_preferred(order, change, table, update.last_board)
+  }
+
   // The search and the rehearsal both go by the versions and the table that were read.
   claim before planner.find_order(change, table, _) { were_read(change, table) }
   claim before rehearsal.rehearse(_, _, change, table, cuts) {
@@ -262,7 +269,7 @@ fn run_fleet(options: Options) {
       and every running, _ in listed {
         any plan in plans {
           plan.change.running == running
-            and plan.is_right(images.described, update.table)
+            and plan.is_right(images.described, update.table, update.last_board)
             and plan.verdict is not :no_safe_order(_)
             and was_rehearsed(plan, bytes)
         }

@@ -59,6 +59,10 @@ spec fn heeds(slot_sizes: [SlotSize?; board_count], words: [Str]) -> Bool {
   }
 }
 
+spec fn names_last(words: [Str], board: Board) -> Bool {
+  words is ["last", name] and name == board.name
+}
+
 pub fn lines_of(text: Str) -> List<Str> { text.trim_prefix("\u{feff}").lines() }
 
 pub fn words_of(line: Str) -> List<Str> { line.cut('#').0.words().list() }
@@ -74,6 +78,14 @@ pub fn parse(text: Str) -> Manifest fails Invalid {
   // No slot line is lost, or overridden by another.
   claim if succeeds {
     every line in lines_of(text) { heeds(result.slot_sizes, words_of(line)) }
+  }
+
+  // A board is to go last exactly if a last line names it.
+  claim if succeeds {
+    every board: Board {
+      (result.last_board == board)
+        == any line in lines_of(text) { names_last(words_of(line), board) }
+    }
   }
 
   var draft = Draft {}
@@ -110,6 +122,11 @@ fn Draft.add(edit self, words: [Str]) {
 
   claim if succeeds { heeds(@slot_sizes, words) }
   claim every at, size in old @slot_sizes { size is none or @slot_sizes[at] == size }
+  claim if succeeds {
+    every board: Board {
+      (@last_board == board) == (old @last_board == board or names_last(words, board))
+    }
+  }
 
   match words {
     [] => {}

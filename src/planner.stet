@@ -47,6 +47,27 @@ pub spec fn is_safe(order: Order, change: Change, table: Table) -> Bool {
     and every count in 0..=board_count { table.works(change.after(order, count)) }
 }
 
+// If a board is named, and it gets a new image, it has the last turn.
+pub spec fn puts_last(order: Order, change: Change, last_board: Board?) -> Bool {
+  if last_board is some(board) and change.running[Int(board)] != change.target[Int(board)] {
+    order[3] == board
+  }
+}
+
+// No safe order is better. One that puts the named board last is better than one that doesn't, and
+// otherwise it's the one that comes first by motor, display, heater, radio.
+pub spec fn is_preferred(order: Order, change: Change, table: Table, last_board: Board?) -> Bool {
+  every other: Order {
+    if is_safe(other, change, table) {
+      if puts_last(other, change, last_board) == puts_last(order, change, last_board) {
+        rank_of(order) <= rank_of(other)
+      } else {
+        puts_last(order, change, last_board)
+      }
+    }
+  }
+}
+
 // Returns the first safe order that ends on `last_board`. If that board gets no new image, or no
 // safe order ends on it, it's just the first safe order.
 pub fn find_order(change: Change, table: Table, last_board: Board? = none) -> Order? {
@@ -55,17 +76,76 @@ pub fn find_order(change: Change, table: Table, last_board: Board? = none) -> Or
     every order: Order { not is_safe(order, change, table) }
   }
 
+  claim if result is some(order) { is_preferred(order, change, table, last_board) }
+
+  // The named board goes last exactly if its old version can talk to the others' new ones.
+  claim if result is some(order) and last_board is some(board) {
+    puts_last(order, change, board) == table.works(change.all_but(board))
+  }
+
   if last_board is some(board)
       and change.updates(board)
       and first_safe_order(change, table, board) is some(order) {
     return order
   }
 
-  first_safe_order(change, table, none)
+  order = try first_safe_order(change, table, none)
+  proof moving_to_end_is_safe(order, change, table, last_board else order[3])
+  order
+}
+
+spec fn moved_to_end(order: Order, board: Board) -> Order {
+  if order[0] == board { return [order[1], order[2], order[3], board] }
+  if order[1] == board { return [order[0], order[2], order[3], board] }
+  if order[2] == board { return [order[0], order[1], order[3], board] }
+  order
+}
+
+proof fn moving_to_end_is_safe(order: Order, change: Change, table: Table, board: Board) {
+  require is_safe(order, change, table)
+  claim moved_to_end(order, board)[3] == board
+  claim if table.works(change.all_but(board)) { is_safe(moved_to_end(order, board), change, table) }
+
+  if table.works(change.all_but(board)) {
+    prove every count in 0..=board_count {
+      table.works(change.after(moved_to_end(order, board), count))
+    } by {
+      still_works(order, change, table, board, count)
+    }
+  }
+}
+
+// The other boards meet each other as they did before, so only this one's old version is in doubt.
+proof fn still_works(order: Order, change: Change, table: Table, board: Board, count: Int) {
+  require is_safe(order, change, table), table.works(change.all_but(board))
+  require 0 <= count <= board_count
+  claim table.works(change.after(moved_to_end(order, board), count))
+
+  now = change.after(moved_to_end(order, board), count)
+  if count == board_count {
+    prove now == change.after(order, count)
+    return
+  }
+
+  earlier = change.after(order, if order[..count].has(board) { count + 1 } else { count })
+  prove change.after(order, 0) == change.running
+  prove table.works(change.running) and table.works(earlier)
+  prove now[Int(board)] == change.running[Int(board)]
+  prove every other: Board { other == board or now[Int(other)] == earlier[Int(other)] }
 }
 
 // Tries every order, or just those that end on a given board.
 fn first_safe_order(change: Change, table: Table, ends_on: Board?) -> Order? {
+  claim if result is some(order) {
+    is_safe(order, change, table) and (ends_on is none or ends_on == order[3])
+  }
+
+  claim every other: Order {
+    if is_safe(other, change, table) and (ends_on is none or ends_on == other[3]) {
+      result is some(order) and rank_of(order) <= rank_of(other)
+    }
+  }
+
   for rank in 0..sequence_count {
     invariant every order: Order {
       if rank_of(order) < rank and (ends_on is none or ends_on == order[3]) {

@@ -16,7 +16,12 @@ pub fn Plan.scheme(self) -> Scheme? {
 }
 
 // Each board ends on its new image, or stays as it is if there's none. The verdict is true of that.
-pub spec fn Plan.is_right(self, images: [Image?; board_count], table: Table) -> Bool {
+pub spec fn Plan.is_right(
+  self,
+  images: [Image?; board_count],
+  table: Table,
+  last_board: Board?,
+) -> Bool {
   (every at, image in images {
     @change.target[at] == (image?.version else @change.running[at])
   })
@@ -24,7 +29,9 @@ pub spec fn Plan.is_right(self, images: [Image?; board_count], table: Table) -> 
       :up_to_date => @change.running == @change.target and table.works(@change.running)
       :update(planned) => @change.running != @change.target
         and (any order: Order {
-          planner.is_safe(order, @change, table) and planner.carries_out(planned, order, @change)
+          planner.is_safe(order, @change, table)
+            and planner.is_preferred(order, @change, table, last_board)
+            and planner.carries_out(planned, order, @change)
         })
         and every step in planned.steps {
           step.new
@@ -45,7 +52,7 @@ pub fn plan_all(
   table: Table,
   last_board: Board? = none,
 ) -> List<Plan> {
-  claim every plan in result { plan.is_right(images, table) }
+  claim every plan in result { plan.is_right(images, table, last_board) }
   claim result.size == fleet.size and every running, machines in fleet {
     any plan in result { plan.change.running == running and plan.machines == machines }
   }
@@ -67,7 +74,7 @@ fn plan_one(
   last_board: Board? = none,
 ) -> Plan {
   claim result.change.running == running and result.machines == machines
-  claim result.is_right(images, table)
+  claim result.is_right(images, table, last_board)
 
   var target = running, needed: [Image?; board_count] = [none; board_count]
   for at, image in images {
