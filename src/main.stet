@@ -172,6 +172,18 @@ fn run(options: Options) {
       and planner.is_preferred(order, change, table, update.last_board)
   }
 
+  // The order and the scheme that were printed are those that are rehearsed, and so saved.
+  claim report.order_text.calls.size <= 1 and rehearsal.rehearse.calls.size <= 1
+  claim before rehearsal.rehearse(planned, _, change, _, _) {
+    last report.order_text(shown, change) returned text
+      and print(text) returned _
+      and planner.carries_out(planned, shown, change)
+  }
+
+  claim before rehearsal.rehearse(planned, _, _, _, _) {
+    last report.scheme_text(planned) returned text and print(text) returned _
+  }
+
   // The search and the rehearsal both go by the versions and the table that were read.
   claim before planner.find_order(change, table, _) { were_read(change, table) }
   claim before rehearsal.rehearse(_, _, change, table, cuts) {
@@ -274,6 +286,15 @@ fn run_fleet(options: Options) {
             and was_rehearsed(plan, bytes)
         }
       }
+  }
+
+  // Each scheme that's rehearsed, and so each that's saved, is the one whose block was just
+  // printed.
+  claim before rehearsal.rehearse(planned, _, change, _, _, _) {
+    last report.plan_text(shown) returned text
+      and last print(text) returned _
+      and shown.change == change
+      and shown.verdict == :update(planned)
   }
 
   // The rehearsal goes by the table and the images that were read.
