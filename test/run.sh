@@ -28,6 +28,16 @@ awk 'BEGIN { for (i = 0; i < 1000000; i++) print "999999999 1.4 5.0 1.0 0." i % 
 grep -qx 'Machines: 999,999,999,000,000 to update, 0 up to date, 0 with no safe order' out
 test "$(wc -c < bundle)" -eq $((12 + 1000 * 92))
 
+# With a last line. The heater already goes last, and the display can't in any of the thousand.
+cp -R fleet last
+echo 'last heater' >> last/update.txt
+"$PROGRAM" last 2> err | diff "$(dirname "$0")/washer.out" -
+test ! -s err
+echo 'last display' | cat - "$examples/washer/update.txt" > last/update.txt
+"$PROGRAM" last --fleet --cuts 1 --out unmoved 2> err | diff out -
+cmp bundle unmoved
+test "$(grep -c "warning: display doesn't switch last" err)" -eq 1000
+
 # Four images of 16 MiB, which is more than such boards have.
 mkdir large
 cp "$examples/washer/update.txt" large
