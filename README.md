@@ -33,6 +33,7 @@ The folder has the new images and a file named update.txt, with a `board` line f
     talk motor 2.0 radio 3.1           # these versions can talk, in both directions
     talk heater * radio *              # * stands for any version
     slot motor 65536                   # each of its two slots has this many bytes
+    last display                       # switches after all the others
 
 Two versions can talk only if a `talk` line says so.
 
@@ -40,6 +41,14 @@ Each board may have one `slot` line, anywhere in the file. The size is plain dig
 zero, and a multiple of 4096 from 4096 to 4294967296. An image needs its own size plus a 256-byte header
 page, and one that doesn't fit is bad input. **Without a `slot` line the size isn't checked,** so an
 image that's too large for the real board can be called safe.
+
+There may be one `last` line, anywhere in the file, which names one board. That board takes the last of
+the scheme's four steps, even after a board that gets no image. Otherwise, where there's a choice, the
+boards go by motor, display, heater, radio. The line has no effect if its board gets no new image.
+
+**A safe order comes before the `last` line.** If there are safe orders but none ends on that board, you
+get the same report, scheme and exit code as without the line, and a warning on standard error names two
+versions that can't talk. So look for that warning, or at the order, before you ship.
 
 ## A fleet
 With `--fleet`, the folder also has a fleet.txt. Each line is a count of machines, from 1 to 999999999
@@ -52,6 +61,7 @@ update.txt is checked first, and its starting combination is planned only if fle
 combination, a board gets its new image unless it already runs that version, and the others stay as
 they are. The order, the scheme and the rehearsal are those that this update would get alone. A
 combination that needs no image is up to date if its boards can all talk, and otherwise has no safe order.
+A `last` line applies to each combination by itself, and so does its warning.
 
 The report has a block for each combination, most machines first. Ties go by version order, which is
 by motor, display, heater and then radio, lowest first. After the whole report, the command exits with
@@ -98,6 +108,12 @@ src/machine.stet simulates the hardware.
 - **An order** that's found works at the start, at the end and after each switch. If none is found, no
   order of the four boards does, and no file is saved. A scheme that's saved is the one that was
   rehearsed, and it carries out a safe order for the versions and the table that were read.
+- **The board that goes last.** The board that a `last` line names takes the last step if it gets a new
+  image and any safe order ends on it. Of the safe orders that this leaves, or of them all if there's no
+  such line, the one that's chosen comes first by motor, display, heater, radio. That goes for each
+  combination in a fleet too. The warning is only tested.
+- **The order that's shown.** A scheme is rehearsed, and so saved, only after the report on that same
+  order has been printed. Putting the order into words is only tested.
 - **A bundle is saved** only if every combination that was read from fleet.txt already has the new
   versions and can all talk, or has a scheme in the bundle that takes it to them in a safe order. That
   scheme's rehearsal went well, on a machine that was offered the very bytes that are saved. No line's
@@ -149,8 +165,9 @@ src/machine.stet simulates the hardware.
   No bytes can crash the readers of a scheme, a bundle, a slot, a selector or the marks.
 
 ## What's only tested
-- Reading the `board` lines and their images, which `slot` lines are refused, and the messages for bad
-  input.
+- Reading the `board` lines and their images, which `slot` and `last` lines are refused, and the messages
+  for bad input.
+- That an update with no `last` line gets the same report and bytes as it did before there was one.
 - Reading and adding up a fleet's counts, and the order of its blocks and of a bundle's schemes. That a
   combination gets the same scheme and the same rehearsal as it would alone.
 - That a damaged scheme in the journal is noticed, which is tried with each single bit flipped. Two
