@@ -339,10 +339,7 @@ fn run_fleet(options: Options) {
   offered = bundle.encode(plans.filter_map(plan => plan.scheme()))
   runs = rehearse_fleet(plans, offered, images.contents, update.table, options.cuts)
   print(report.machines_text(plans))
-  for plan in plans {
-    if plan.verdict is :update(_) { warn_if_not_last(plan.change, update) }
-  }
-
+  warn_where_not_last(plans, update)
   save_bundle_if_safe(offered, plans, runs, options.out?.path())
 }
 
@@ -377,6 +374,12 @@ fn rehearse_fleet(
   }
 
   total
+}
+
+fn warn_where_not_last(plans: [Plan], update: Manifest) {
+  for plan in plans {
+    if plan.verdict is :update(_) { warn_if_not_last(plan.change, update) }
+  }
 }
 
 fn save_bundle_if_safe(offered: [u8], plans: [Plan], runs: Tally, out: Path?) {
