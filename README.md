@@ -99,25 +99,26 @@ src/staging.stet, src/bundle.stet, src/updater.stet, src/roll_call.stet and src/
 src/machine.stet simulates the hardware.
 
 ## What's proved
+These rules go by the input as it was read. Splitting update.txt and fleet.txt into lines and words, and
+reading a version number, are only tested. *Staging* is steps 1 and 2 above, and a *selector* is a board's
+record of which slot to boot.
+
 - **The table** allows a pair of versions exactly when a `talk` line names it, either way round.
-  Splitting the file into lines and words, and reading a version number, are only tested.
 - **An image that doesn't fit** the size in its board's `slot` line gets no search, report or rehearsal,
   so nothing is saved. The size check passes any image that fits. Its message is only tested.
 - **The drum** starts only when every board has answered, and the table lets each pair of their
   versions talk. It does start then.
 - **An order** that's found works at the start, at the end and after each switch. If none is found, no
-  order of the four boards does, and no file is saved. A scheme that's saved is the one that was
-  rehearsed, and it carries out a safe order for the versions and the table that were read.
+  order of the four boards does, and no file is saved. A scheme that's saved follows a safe order.
 - **The board that goes last.** The board that a `last` line names takes the last step if it gets a new
-  image and any safe order ends on it. Of the safe orders that this leaves, or of them all if there's no
-  such line, the one that's chosen comes first by motor, display, heater, radio. That goes for each
-  combination in a fleet too. The warning is only tested.
-- **The order that's shown.** A scheme is rehearsed, and so saved, only after the report on that same
-  order has been printed. Putting the order into words is only tested.
-- **A bundle is saved** only if every combination that was read from fleet.txt already has the new
-  versions and can all talk, or has a scheme in the bundle that takes it to them in a safe order. That
-  scheme's rehearsal went well, on a machine that was offered the very bytes that are saved. No line's
-  combination is lost in reading. A combination is said to have no safe order only if it has none.
+  image and any safe order ends on it. Any choice that's left among the safe orders goes by motor,
+  display, heater, radio. The same holds for each combination in a fleet. The warning is only tested.
+- **The order that's shown.** The report, the rehearsal and the saved file are all given the same order.
+  Putting it into words is only tested, and so is that the rehearsal follows the order that it's given.
+- **A bundle is saved** only if every combination in fleet.txt is up to date, or has a scheme in the
+  bundle that takes it to the new versions in a safe order. That scheme's rehearsal found no unsafe run,
+  on a machine that was offered the very bytes that are saved. A combination is said to have no safe
+  order only if it has none.
 - **A machine that's offered a bundle** stages a scheme only if the bundle is whole, all four boards have
   answered with the versions that the scheme starts on, and no other scheme in it starts on those. It
   writes only by staging that one scheme, so all that's said of staging here applies. That it does take
@@ -128,12 +129,12 @@ src/machine.stet simulates the hardware.
 - **The main board** switches only the board whose turn the journal says it is. It switches to a new
   image only after a passed trial, and once the boards confirmed so far have said that they run their
   new images. Once it has recorded a failed trial, it only switches boards back. Each recovery ends.
-- **A replaced board.** A step tries, switches or marks nothing until every board has been asked, and
-  was silent or gave a version that the scheme names for it. That the update goes on once an
-  unplanned version has gone is only tested.
+- **A replaced board.** The main board asks every board before each step. If one answers with a version
+  that the scheme doesn't name for it, nothing is tried, switched or marked. That the update goes on once
+  that version has gone is only tested.
 - **A confirmed board that dies.** If the main board finds one silent, and the other confirmed boards on
-  their new images, it records a retreat, or halts if all four steps are confirmed. That it always looks
-  for one, and that the retreat brings the board back, are only tested.
+  their new images, it begins a retreat, or halts if all four steps are confirmed. It's only tested that
+  it always looks for one, writes that retreat to the journal, and brings the board back.
 - **An old image** is erased by the updater only when the journal has every board confirmed, every
   updated board has just said that it runs its new image, and every other its old version. Staging
   erases nothing until all four have answered with the versions that the scheme starts on, and writes
@@ -145,8 +146,10 @@ src/machine.stet simulates the hardware.
   all new or all old, and all old if an image never passes its trial. That's proved by running the
   main board's own code on the bytes of the journal and the selectors (src/power_cuts.stet), with
   these limits:
+  - It doesn't rule out a needless retreat. Each rehearsal checks that an undisturbed update ends all new.
   - It assumes the hardware in src/model.stet. There, flash changes only when it's written, a torn
-    bit reads the same every time, and a slot keeps its image until it's written to.
+    bit reads the same every time, a slot keeps its image until it's written to, and no board dies or is
+    replaced partway through.
   - It assumes that the main board keeps the table that it had when it accepted the update.
   - It starts once the new images are stored. Cuts while they're being copied are only tested.
   - It has its own copy of the loop in `updater.resume`, which is proved to do nothing but load the
@@ -155,18 +158,22 @@ src/machine.stet simulates the hardware.
 - **Damage.** Whatever the journal's marks say, and whatever is in the slots that aren't selected, no
   step of an update or a retreat breaks a working machine: boards that are somewhere on the safe order
   stay on it, even if the power fails (src/damage.stet). The update may then stop unfinished. This has
-  the limits above, and doesn't cover damage to a selector or to an image that a board is running.
+  the limits above, and doesn't cover damage to the journal's scheme, to a selector or to an image that a
+  board is running.
 - **The rehearsal** calls a run safe only if what it sees of the machine is safe, both on waking and at
   the end, and the main board finishes with the boards all new or all old. With no cut and no fault
-  that has to be all new, and with a flawed image all old. If any run is unsafe, nothing is saved, and
-  the command fails: with 4, once its report is printed.
+  that has to be all new, and while an image is made to fail, all old. If any run is unsafe, nothing is
+  saved, and the command fails: with 4, once its report is printed. Which runs it makes is only tested:
+  that it cuts at every write, as many times in a row as you asked, and makes each new image fail.
 - **The formats.** A scheme, a bundle and every history of marks read back as written, and impossible
   marks are refused. So is a bundle with a wrong size or checksum, or with a scheme that can't be read.
-  No bytes can crash the readers of a scheme, a bundle, a slot, a selector or the marks.
+  No bytes can crash the readers of a scheme, a bundle, a slot, a selector or the marks. That a
+  scheme's bytes are laid out as src/scheme.stet says is only tested.
 
 ## What's only tested
 - Reading the `board` lines and their images, which `slot` and `last` lines are refused, and the messages
   for bad input.
+- That a run which succeeds does save its scheme or bundle, in the file that `--out` names.
 - That an update with no `last` line gets the same report and bytes as it did before there was one.
 - Reading and adding up a fleet's counts, and the order of its blocks and of a bundle's schemes. That a
   combination gets the same scheme and the same rehearsal as it would alone.
@@ -176,7 +183,7 @@ src/machine.stet simulates the hardware.
   After the first, another update may erase the old images of one that hadn't finished.
 - That staging accepts a valid update and copies it correctly, and that a bootloader tells a whole
   image from a damaged one.
-- The simulated machine, what the rehearsal sees of it, that it cuts at every write, and the report.
+- The simulated machine, what the rehearsal sees of it, and the report.
 - The reasons that are given when there's no safe order, and that switching back and forth wouldn't
   have helped. Both are tried on all 4,096 tables of which board has to wait for which.
 
