@@ -3,6 +3,7 @@ import ./boards { Board, Combination, Version }
 import ./bootloader { Slot }
 import ./bus { Boards }
 import ./compatibility { Side, Table }
+import ./flash { page_size }
 import ./image { Image }
 import ./journal { JournalFlash }
 import ./machine { Machine }
@@ -85,12 +86,26 @@ pub fn add_stray_marks(edit machine: Machine, places: [Int]) {
   }
 }
 
-// Puts some other firmware in a slot, as a board that was fitted in service might have.
-pub fn install(edit machine: Machine, board: Board, slot: Slot, major: u16) {
-  described = Image.describe(Version { major, minor: 0 }, "other") else panic("it isn't empty")
+// Puts firmware in a slot, as a board that was fitted in service might have.
+pub fn install(edit machine: Machine, board: Board, slot: Slot, major: u16, bytes: [u8] = "other") {
+  described = Image.describe(Version { major, minor: 0 }, bytes) else panic("it isn't empty")
   with Boards = edit machine {
     Boards.erase(board, slot, 0)
-    Boards.program(board, slot, bootloader.image_start, "other")
+    for at, page in bytes.chunks(page_size).list() {
+      Boards.program(board, slot, bootloader.image_start + at * page_size, page)
+    }
+
     Boards.program(board, slot, 0, bootloader.header(described))
   }
+}
+
+// Replaces a board with one that boots this firmware from this slot, and has nothing in the other.
+pub fn fit(edit machine: Machine, board: Board, slot: Slot, major: u16, bytes: [u8] = "other") {
+  install(edit machine, board, slot, major, bytes)
+  with Boards = edit machine {
+    Boards.erase(board, slot.other(), 0)
+    Boards.select(board, slot)
+  }
+
+  _ = machine.take_log()
 }

@@ -1,6 +1,6 @@
 import ./compatibility { Side }
 import ./journal { JournalFlash }
-import ./machine { Machine }
+import ./machine { Fault, Machine }
 import ./progress
 import ./samples
 import ./wash { Drum }
@@ -218,4 +218,34 @@ test "a bundle's scheme is refused for an outdated table or a wrong image, as it
   steps[0].new = samples.scheme_from(2).steps[0].new
   expect offer(edit machine, bundle.encode([Scheme { steps }])) fails :wrong_image(:radio)
   expect machine.take_log().is_empty()
+}
+
+// The sample update has gone through, or has been undone after its last trial.
+fn after_update(has_retreated: Bool) -> Machine {
+  var machine = samples.new_machine()
+  samples.begin(edit machine, samples.scheme_from(1), 1)
+  if has_retreated {
+    machine.fault = Fault { board: :heater, flaw: :fails_self_test }
+  }
+
+  samples.resume(edit machine)
+  machine.fault = none
+  _ = machine.take_log()
+  machine
+}
+
+test "a machine that's repaired after an update takes the next" {
+  var machine = after_update(has_retreated: false)
+  samples.fit(edit machine, :radio, :a, 2, samples.contents(1)[Int(Board.radio)])
+  samples.begin(edit machine, samples.scheme_from(2), 2)
+  samples.resume(edit machine)
+  expect samples.wake(edit machine) == samples.versions(3)
+}
+
+test "a machine that's repaired after a retreat takes its scheme from a bundle" {
+  var machine = after_update(has_retreated: true)
+  samples.fit(edit machine, :radio, :b, 1)
+  expect offer(edit machine, bundle.encode([samples.scheme_from(1)])) == samples.scheme_from(1)
+  samples.resume(edit machine)
+  expect samples.wake(edit machine) == samples.versions(2)
 }
