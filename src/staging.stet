@@ -4,12 +4,13 @@
 import ./boards { Board, board_count }
 import ./bootloader { Slot }
 import ./bundle
-import ./bus { Boards }
+import ./bus { Boards, Running }
 import ./compatibility { Table }
 import ./flash { page_size }
 import ./image { Image }
-import ./journal { JournalFlash }
+import ./journal { Journal, JournalFlash }
 import ./planner { Change, Order }
+import ./progress { StepIndex }
 import ./roll_call
 import ./scheme { Scheme }
 import ./wash
@@ -26,6 +27,25 @@ pub type Refusal =
   | silent_board     // There's no telling which of a bundle's schemes is this machine's.
   | no_scheme        // None in the bundle starts on this machine's versions.
   | several_schemes  // More than one does.
+
+// This step's board has answered with its new image, from its new slot.
+spec fn heard_new_image(ended: Journal, at: StepIndex) -> Bool {
+  step = ended.scheme.steps[at]
+  step.new is some(new)
+    and any Boards.running(asked) returned answer {
+      asked == step.board and answer == Running { slot: ended.old_slots[at].other(), image: new }
+    }
+}
+
+// This step's old slot has been inspected, and holds its old version or doesn't.
+spec fn saw_old_slot(ended: Journal, at: StepIndex, holds_old_version: Bool) -> Bool {
+  step = ended.scheme.steps[at]
+  any Boards.inspect(asked, slot) returned held {
+    asked == step.board
+      and slot == ended.old_slots[at]
+      and (held?.version == step.old_version) == holds_old_version
+  }
+}
 
 // There's no journal, or it has a finished update and the boards have borne that out.
 spec fn found_no_open_update() -> Bool {
@@ -69,6 +89,13 @@ pub fn begin(scheme: Scheme, contents: [List<u8>; board_count], table: Table) fa
   claim before Boards.erase(_, _, _) { found_no_open_update() }
   claim before Boards.program(_, _, _, _) { found_no_open_update() }
   claim before JournalFlash.write(_) { found_no_open_update() }
+
+  // An update that has ended blocks this one only for the sake of a switched board's old image.
+  claim if fails :boards_disagree {
+    last journal.load returned :journal(ended) and any at in 0..board_count {
+      heard_new_image(ended, at) and saw_old_slot(ended, at, holds_old_version: true)
+    }
+  }
 
   // Nothing is erased while a board is silent, or on a version that the scheme wasn't made for.
   claim before Boards.erase(_, _, _) {

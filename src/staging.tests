@@ -1,6 +1,6 @@
 import ./compatibility { Side }
 import ./journal { JournalFlash }
-import ./machine { Fault, Machine }
+import ./machine { Event, Fault, Machine }
 import ./progress
 import ./samples
 import ./wash { Drum }
@@ -45,12 +45,14 @@ fn half_updated() -> Machine {
   machine
 }
 
-// Offers a radio update that was made for the versions of `half_updated`.
-fn offer_radio_update(edit machine: Machine) {
+// A radio update that was made for the versions of `half_updated`.
+fn radio_update() -> Scheme {
   var steps = samples.scheme_from(1, stays: Board.all).steps
   steps[0] = samples.scheme_from(2).steps[0]
-  samples.begin(edit machine, Scheme { steps }, 2)
+  Scheme { steps }
 }
+
+fn offer_radio_update(edit machine: Machine) { samples.begin(edit machine, radio_update(), 2) }
 
 test "impossible marks don't let the next update erase an old image" {
   var machine = half_updated()
@@ -67,11 +69,15 @@ test "a damaged head doesn't let the next update erase an old image" {
   expect machine.take_log().is_empty()
 }
 
-test "marks that wrongly say that an update has ended don't let the next one erase an old image" {
-  var machine = half_updated()
+fn mark_as_ended(edit machine: Machine, has_retreated: Bool) {
   retreated: List<Int> = [0, 12, 13]
   completed: List<Int> = [0, 2, 5, 8, 11, 13, 14, 15, 16]
-  samples.add_stray_marks(edit machine, each(retreated, completed))
+  samples.add_stray_marks(edit machine, if has_retreated { retreated } else { completed })
+}
+
+test "marks that wrongly say that an update has ended don't let the next one erase an old image" {
+  var machine = half_updated()
+  mark_as_ended(edit machine, has_retreated: each(true, false))
   expect offer_radio_update(edit machine) fails :boards_disagree
   expect machine.take_log().is_empty()
 }
@@ -248,4 +254,101 @@ test "a machine that's repaired after a retreat takes its scheme from a bundle" 
   expect offer(edit machine, bundle.encode([samples.scheme_from(1)])) == samples.scheme_from(1)
   samples.resume(edit machine)
   expect samples.wake(edit machine) == samples.versions(2)
+}
+
+// What a slot may hold. `rebuilt` has the sample update's new version, but isn't its image.
+type Held = nothing | old_version | new_image | rebuilt | unplanned
+
+fn put(edit machine: Machine, board: Board, slot: Slot, held: Held) {
+  match held {
+    :nothing => with Boards = edit machine { Boards.erase(board, slot, 0) }
+    :old_version => samples.install(edit machine, board, slot, 1)
+    :new_image => samples.install(edit machine, board, slot, 2, samples.contents(1)[Int(board)])
+    :rebuilt => samples.install(edit machine, board, slot, 2)
+    :unplanned => samples.install(edit machine, board, slot, 7)
+  }
+}
+
+// Offers an update to 3.0 from whatever the boards run, and returns any refusal and the writes.
+fn offer_next(take machine: Machine, is_bundled: Bool) -> (Refusal?, List<Event>) {
+  var steps = samples.scheme_from(2).steps
+  for edit step in steps {
+    answer = with Boards = edit machine { Boards.running(step.board) }
+    if answer is some(running) { step.old_version = running.image.version }
+  }
+
+  _ = machine.take_log()
+  (next, contents, table) = (Scheme { steps }, samples.contents(2), samples.table_of(none))
+  with Boards, JournalFlash = edit machine {
+    if is_bundled {
+      _ = begin_from_bundle(bundle.encode([next]), contents, table)
+    } else {
+      begin(next, contents, table)
+    }
+  } catch refusal {
+    return (refusal, machine.take_log())
+  }
+
+  (none, machine.take_log())
+}
+
+test "whatever board is fitted, an ended update is as good as none unless it may be unfinished" {
+  var machine = samples.new_machine()
+  samples.begin(edit machine, samples.scheme_from(1, stays: [:heater]), 1)
+  :journal(open) = (with JournalFlash = edit machine { journal.load() }) else panic("it's staged")
+  (has_retreated, switched, are_old_images_kept) =
+    (each(false, true), each(0..=3), each(false, true))
+  mark_as_ended(edit machine, has_retreated)
+
+  // For each step: whether its board boots its new slot, and what its old and new slots hold.
+  var states = [(false, Held.old_version, Held.new_image); board_count]
+  for edit state in states[..switched] {
+    state = (true, if are_old_images_kept { :old_version } else { :nothing }, :new_image)
+  }
+
+  states[each(0..board_count)] = (each(false, true), each(Held.all), each(Held.all))
+  for at, (boots_new_slot, in_old_slot, in_new_slot) in states {
+    (board, old_slot) = (samples.order[at], open.old_slots[at])
+    put(edit machine, board, old_slot, in_old_slot)
+    put(edit machine, board, old_slot.other(), in_new_slot)
+    if boots_new_slot {
+      with Boards = edit machine { Boards.select(board, old_slot.other()) }
+    }
+  }
+
+  is_bundled = each(false, true)
+  outcome = offer_next(machine, is_bundled)
+  updated = states[..3]
+  is_borne_out = not has_retreated and updated.all(state => state is (true, _, :new_image))
+  if updated.has((true, :old_version, :new_image)) and not is_borne_out {
+    expect outcome.0 == :boards_disagree and outcome.1.is_empty()
+  } else {
+    for sector in 0..2 { machine.replay(:write(:journal, :erase(sector))) }
+    expect outcome == offer_next(machine, is_bundled)
+  }
+}
+
+test "a return to the old versions can be offered again, wherever its staging is cut" {
+  var machine = after_update(has_retreated: false), steps = samples.scheme_from(0).steps
+  for edit step in steps { step.old_version = samples.change.target[0] }
+  var uncut = copy machine
+  samples.begin(edit uncut, Scheme { steps }, 0)
+  for event in uncut.take_log() {
+    var cut = copy machine
+    samples.begin(edit cut, Scheme { steps }, 0)
+    samples.resume(edit cut)
+    expect samples.wake(edit cut) == samples.versions(1)
+    machine.replay(event)
+  }
+}
+
+test "a switched board that is slow to answer doesn't lose its old image to stray marks" {
+  var machine = half_updated()
+  mark_as_ended(edit machine, has_retreated: each(false, true))
+  with Boards, JournalFlash = edit machine {
+    for _ in 0..each(1..=board_count) { Boards.running.answer_next(none) }
+    expect begin(radio_update(), samples.contents(2), samples.table_of(none)) fails _
+  }
+
+  expect machine.take_log().is_empty()
 }
