@@ -10,7 +10,8 @@
 ## Rules that must always hold
 1. My machine never starts a wash with an incompatible pair of boards.
 2. However often the power fails, the boards wake up in a combination that can work together.
-3. No old image is erased until all the boards have confirmed their new ones.
+3. No old image is erased until all the boards have confirmed their new ones, even if stray marks say
+   that the update has ended.
 4. Once the power stays on, every board ends up on its new image, or every board on its old one.
    If a new image keeps failing its trial boot, it's the old one.
 5. I'm told that there's no safe order exactly when there's none, and then nothing is changed.
@@ -36,9 +37,9 @@
   isn't running the version that the scheme was made for.
 - A journal is damaged if its marks are impossible, or if its scheme is neither readable nor blank
   and its marks show an update under way. A wholly blank scheme is no journal, whatever the marks.
-- If the journal is damaged, or a confirmed board answers from anything but its new image, the main
-  board leaves the update as it is, and refuses another until the machine is serviced. The Start
-  button still goes by the running versions.
+- If the journal is damaged, or a confirmed board answers from anything but its new image while the
+  update is open, the main board leaves the update as it is, and refuses another until the machine is
+  serviced. The Start button still goes by the running versions.
 - A retreat that has begun doesn't need the confirmed boards to answer, since it may revive one.
   After two trials that were cut short, it begins even if a confirmed board contradicts the journal.
 - A silent board that has no new image doesn't stop the others switching. The update then stays open,
@@ -50,7 +51,6 @@
 - That goes for a replaced board that runs the right version from its other slot, even if it has no
   new image. The machine is left mixed but working, and needs service.
 - A spare slot that no longer holds the scheme's image isn't booted, and counts as a failed trial.
-- After a retreat, another update is refused unless each updated board is back in its old slot.
 - A version is MAJOR.MINOR or MAJOR.MINOR.PATCH, each up to 65535 with no leading zero. 1.4 is 1.4.0.
 - update.txt has to give at least one board a new image. That may be a lower version, but not the same
   one. In a fleet too, a board that runs a higher version than the new image gets that image.

@@ -98,6 +98,21 @@ src/journal.stet, src/progress.stet and src/bootloader.stet. The main board's co
 src/staging.stet, src/bundle.stet, src/updater.stet, src/roll_call.stet and src/wash.stet, and
 src/machine.stet simulates the hardware.
 
+## Repairs
+Once the journal says that an update has ended, on the new images or the old, a replaced board doesn't
+usually matter: the next scheme or bundle is judged as if there were no journal. So the board may run any
+version from either slot, as long as there's a scheme for the four versions.
+
+These machines refuse every update until they're serviced. The Start button still goes by their versions.
+- **The update may really be unfinished.** The boards contradict the journal, and an updated board runs
+  that scheme's new image from its new slot while its old slot still holds its old version. That's so if
+  you fit such a board after a retreat. It's also so if a board is replaced after an update that went
+  through, and a return to the old versions is cut short while its images are being copied.
+- **The update is still open, and can't end.** That's so if a board was replaced partway through with one
+  on a version that the scheme doesn't name, or a confirmed board with one that doesn't run the new image
+  from the new slot. It's also so if a retreat comes to a board that it can't switch back.
+- **The journal is damaged.**
+
 ## What's proved
 These rules go by the input as it was read. Splitting update.txt and fleet.txt into lines and words, and
 reading a version number, are only tested. *Staging* is steps 1 and 2 above, and a *selector* is a board's
@@ -139,7 +154,11 @@ record of which slot to boot.
   updated board has just said that it runs its new image, and every other its old version. Staging
   erases nothing until all four have answered with the versions that the scheme starts on, and writes
   only to the other slot from the one that a board said it was running. It writes nothing if it finds
-  an unfinished update, a damaged journal, or a finished one that the updated boards contradict.
+  an open update or a damaged journal.
+- **An update that has ended.** Staging writes nothing if an updated board answers with its new image from
+  its new slot while its old slot holds its old version, unless the journal says that the update went
+  through and every updated board bears that out. It blames an ended update only if there's such a board.
+  That a repaired machine then does as one with no journal would is only tested.
 - **Power cuts.** Opening the journal takes effect whole or not at all. From then on, however often the
   power fails and whichever bits tear, every board wakes up and they can all talk, and no old image is
   gone until every updated board has passed its trial and switched. Once the power stays on, they end

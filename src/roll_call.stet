@@ -1,5 +1,6 @@
 // Asks the boards whether they're where the journal says, so that not even a stray mark can get a
 // board switched out of turn, or an old image erased.
+import ./boards { board_count }
 import ./bus { Boards, Running }
 import ./journal { Journal }
 import ./progress { StepIndex }
@@ -88,23 +89,32 @@ pub fn later_run_old_versions(open: Journal, turn: StepIndex) -> Bool {
   true
 }
 
-// Whether each board that had a new image is running from its old slot.
-pub fn all_run_old_slots(open: Journal) -> Bool {
-  claim if result {
-    every at, step in open.scheme.steps {
-      if step.new is not none {
-        any Boards.running(asked) returned answer {
-          asked == step.board and answer?.slot == open.old_slots[at]
-        }
-      }
+// What each board runs, in the order of `Board.all`.
+pub type Roll = [Running?; board_count]
+
+pub fn ask_all() -> Roll {
+  [
+    Boards.running(:motor),
+    Boards.running(:display),
+    Boards.running(:heater),
+    Boards.running(:radio),
+  ]
+}
+
+// Whether the boards contradict a journal that has ended, and one that has switched still has its
+// old version to go back to. That alone shows nothing, since staging a return to the old versions
+// puts them back in the old slots.
+pub fn may_be_unfinished(ended: Journal, roll: Roll) -> Bool {
+  var have_all_switched = true, can_one_go_back = false
+  for at, step in ended.scheme.steps {
+    new = step.new else continue
+    old_slot = ended.old_slots[at]
+    if roll[Int(step.board)] != (Running { slot: old_slot.other(), image: new }) {
+      have_all_switched = false
+    } else if Boards.inspect(step.board, old_slot)?.version == step.old_version {
+      can_one_go_back = true
     }
   }
 
-  for at, step in open.scheme.steps {
-    if step.new is not none and Boards.running(step.board)?.slot != open.old_slots[at] {
-      return false
-    }
-  }
-
-  true
+  can_one_go_back and (ended.progress.is_retreating or not have_all_switched)
 }

@@ -11,14 +11,14 @@ import ./image { Image }
 import ./journal { Journal, JournalFlash }
 import ./planner { Change, Order }
 import ./progress { StepIndex }
-import ./roll_call
+import ./roll_call { Roll }
 import ./scheme { Scheme }
 import ./wash
 
 pub type Refusal =
   | update_in_progress
   | damaged_journal       // There's no telling whether an update is in progress.
-  | boards_disagree       // The journal says that an update has ended, and a board says otherwise.
+  | boards_disagree       // The journal says that an update has ended, but it may be unfinished.
   | wrong_version(Board)  // It isn't running what the plan was made for.
   | wrong_image(Board)    // Its image isn't the one that the scheme describes.
   | outdated_table        // The main board wouldn't wash at some point in this update.
@@ -47,17 +47,19 @@ spec fn saw_old_slot(ended: Journal, at: StepIndex, holds_old_version: Bool) -> 
   }
 }
 
-// There's no journal, or it has a finished update and the boards have borne that out.
+// There's no journal, or its update has ended. Either it went through and every updated board has
+// borne that out, or no board that was ever heard on its new image has an old one to lose.
 spec fn found_no_open_update() -> Bool {
   last journal.load returned found and match found {
     :nothing => true
     :damaged => false
     :journal(ended) => ended.progress.next_action() is :finished
-      and if ended.progress.is_retreating {
-        roll_call.all_run_old_slots(ended) returned true
-      } else {
-        ended.progress.confirmed == board_count and roll_call.ask_confirmed(ended) returned :all_new
-      }
+      and ((ended.progress.confirmed == board_count and every at in 0..board_count {
+        ended.scheme.steps[at].new is none or heard_new_image(ended, at)
+      })
+        or every at in 0..board_count {
+          if heard_new_image(ended, at) { saw_old_slot(ended, at, holds_old_version: false) }
+        })
   }
 }
 
@@ -130,11 +132,13 @@ pub fn begin(scheme: Scheme, contents: [List<u8>; board_count], table: Table) fa
 
   claim succeeds == journal.start called
 
-  refuse_if_update_is_open()
+  // The boards are asked once, so one that's silent for this check can't go on to be written to.
+  roll = roll_call.ask_all()
+  refuse_if_update_is_open(roll)
 
   var old_slots = [Slot.a; board_count]
   for at, step in scheme.steps {
-    running = Boards.running(step.board) else fail :wrong_version(step.board)
+    running = roll[Int(step.board)] else fail :wrong_version(step.board)
     if running.image.version != step.old_version { fail :wrong_version(step.board) }
     if step.new is some(new) and not new.matches(contents[Int(step.board)]) {
       fail :wrong_image(step.board)
@@ -160,7 +164,7 @@ pub fn begin(scheme: Scheme, contents: [List<u8>; board_count], table: Table) fa
 pub fn begin_from_bundle(offered: [u8], contents: [List<u8>; board_count], table: Table) -> Scheme
     fails Refusal {
   // It writes only by way of `begin`, so it refuses whatever that does.
-  claim never uses Boards except [Boards.running, begin]
+  claim never uses Boards except [Boards.running, Boards.inspect, begin]
   claim never uses JournalFlash.write except [begin]
   claim begin.calls.size <= 1
   claim before begin(_, _, held) { identical(held, table) }
@@ -184,7 +188,7 @@ pub fn begin_from_bundle(offered: [u8], contents: [List<u8>; board_count], table
   }
 
   // This comes first so that a half-updated machine gives the real reason, whatever it matches.
-  refuse_if_update_is_open()
+  refuse_if_update_is_open(roll_call.ask_all())
 
   schemes = bundle.decode(offered) else fail :damaged_bundle
   versions = wash.ask_versions() else fail :silent_board
@@ -195,19 +199,13 @@ pub fn begin_from_bundle(offered: [u8], contents: [List<u8>; board_count], table
   chosen
 }
 
-fn refuse_if_update_is_open() fails Refusal {
+fn refuse_if_update_is_open(roll: Roll) fails Refusal {
   match journal.load() {
     :nothing => {}
     :damaged => fail :damaged_journal
     :journal(found) => {
       if found.progress.next_action() is not :finished { fail :update_in_progress }
-      boards_agree = if found.progress.is_retreating {
-        roll_call.all_run_old_slots(found)
-      } else {
-        roll_call.ask_confirmed(found) is :all_new
-      }
-
-      if not boards_agree { fail :boards_disagree }
+      if roll_call.may_be_unfinished(found, roll) { fail :boards_disagree }
     }
   }
 }
