@@ -318,6 +318,19 @@ test "a dead board starts no retreat while another contradicts the journal or th
   expect machine.take_log().is_empty()
 }
 
+test "a retreat goes past a motor that runs its old version from its other slot, and revives radio" {
+  var machine = confirmed(2)
+  silence(edit machine, :radio)
+  samples.fit(edit machine, :motor, :b, 1)
+  samples.resume(edit machine)
+  expect switches(edit machine) == [:display, :radio]
+  expect samples.wake(edit machine) == samples.versions(1)
+
+  samples.begin(edit machine, samples.scheme_from(1), 1)
+  samples.resume(edit machine)
+  expect samples.wake(edit machine) == samples.versions(2)
+}
+
 // A machine whose radio goes silent, or comes up on another version, during a trial boot.
 type FickleRadio { machine: Machine, major: u16? }
 
