@@ -141,6 +141,13 @@ pub fn act(edit open: Journal) {
     Boards.select never called and every journal.mark(_, new) returned _ { new is :trying }
   }
 
+  // A retreat never stops for want of an old version that the board is running.
+  claim if fails Halt.old_image_lost {
+    0 <= turn < board_count
+      and last Boards.running(steps[turn].board) returned answer
+      and answer?.image.version != steps[turn].old_version
+  }
+
   // Only an old slot is erased, and only once every board has confirmed and runs its new image.
   claim before Boards.erase(board, slot, _) {
     turn == board_count

@@ -82,8 +82,8 @@ test "a stray mark doesn't get a board switched out of turn" {
 }
 
 // The first boards in the order have been switched and confirmed, and then the power has failed.
-fn confirmed(count: Int) -> Machine {
-  var machine = staged()
+fn confirmed(count: Int, stays: [Board] = []) -> Machine {
+  var machine = staged(stays)
   start = machine.checkpoint()
   samples.resume(edit machine)
   log = machine.take_log()
@@ -172,10 +172,14 @@ test "whatever the marks and the spare slots hold, the boards stay on the safe o
   machine.go_back(start)
   for event in log {
     machine.replay(event)
-    expect wake_in_order(edit machine) is some(majors)
-      and majors.all(major => major is 1 | 2)
-      and majors.reversed().is_sorted()
+    expect wakes_on_safe_order(edit machine)
   }
+}
+
+fn wakes_on_safe_order(edit machine: Machine) -> Bool {
+  wake_in_order(edit machine) is some(majors)
+    and majors.all(major => major is 1 | 2)
+    and majors.reversed().is_sorted()
 }
 
 fn spare_slot(machine: Machine, board: Board) -> Slot {
@@ -329,6 +333,49 @@ test "a retreat goes past a motor that runs its old version from its other slot,
   samples.begin(edit machine, samples.scheme_from(1), 1)
   samples.resume(edit machine)
   expect samples.wake(edit machine) == samples.versions(2)
+}
+
+// A refitted board has only its old version, in what the journal calls its new slot.
+type Mishap = unharmed | dead | spare_erased | refitted
+
+test "a retreat ends all old exactly when each board runs its old version or can go back to it" {
+  count = each(0..board_count)
+  stays: List<Board> = if each(false, true) { [each(Board.all)] } else { [] }
+  var machine = confirmed(count, stays)
+  samples.add_stray_marks(edit machine, [12])
+
+  unused = samples.new_machine()
+  var can_end = true, refitted = List<Board>()
+  for at, board in samples.order {
+    (spare, has_switched) = (spare_slot(machine, board), at < count and not stays.has(board))
+    mishap = each(Mishap.all)
+    if mishap == (if has_switched { :spare_erased } else { :dead }) { can_end = false }
+    match mishap {
+      :unharmed => {}
+      :dead => silence(edit machine, board)
+      :spare_erased => machine.replay(:write(:slot(board, spare), :erase(0)))
+      :refitted => {
+        samples.fit(edit machine, board, spare_slot(unused, board), 1)
+        refitted.push(board)
+      }
+    }
+  }
+
+  var ahead = copy machine
+  if can_end {
+    expect_full_retreat(machine)
+    samples.resume(edit ahead)
+  } else {
+    expect samples.resume(edit ahead) fails :old_image_lost | :boards_disagree
+  }
+
+  // Either way, a machine that works goes on working, and a refitted board is left alone.
+  for event in ahead.take_log() {
+    if event is :write(:selector(board) | :slot(board, _), _) { expect not refitted.has(board) }
+    was_working = wakes_on_safe_order(edit machine)
+    machine.replay(event)
+    if was_working { expect wakes_on_safe_order(edit machine) }
+  }
 }
 
 // A machine whose radio goes silent, or comes up on another version, during a trial boot.
