@@ -23,6 +23,7 @@
 11. A machine only ever takes the scheme that was made for its own four versions.
 12. The order that I'm shown is the one that's rehearsed and saved.
 13. An update with no `last` line gets the same report, scheme and bundle as before there was such a line.
+14. A retreat never takes a working machine off the safe order.
 
 ## Other rules
 - The main board is a fifth board, which keeps the journal and the table, and isn't updated itself.
@@ -46,10 +47,9 @@
   with the old images kept, until it answers.
 - The boards are asked before each step, and again after a trial. If their answers stop the update
   there, that counts as a trial that was cut short.
-- A board is switched back only if its old slot still holds its old version, and every board after it
-  runs its own. Otherwise the retreat stops there, and is tried again at the next power-up.
-- That goes for a replaced board that runs the right version from its other slot, even if it has no
-  new image. The machine is left mixed but working, and needs service.
+- A retreat stops at a board that neither runs its old version nor has it in its old slot, or if a board
+  after it doesn't run its own. It's tried again at the next power-up. Until then, a dead board that
+  comes earlier in the order stays dead.
 - A spare slot that no longer holds the scheme's image isn't booted, and counts as a failed trial.
 - A version is MAJOR.MINOR or MAJOR.MINOR.PATCH, each up to 65535 with no leading zero. 1.4 is 1.4.0.
 - update.txt has to give at least one board a new image. That may be a lower version, but not the same

@@ -86,7 +86,9 @@ and the one after each switch. The rehearsed main board has the table in update.
 3. Each board in turn has a trial boot, and is switched for good and confirmed if that passes.
 4. If a trial fails, or is cut short twice, the boards are switched back in reverse order. That also
    happens if a board that confirmed a new image stops answering before all four steps are confirmed.
-   A retreat stops short if an old image is gone, or if the boards contradict the journal.
+   If a board's old slot has lost its old version but the board answers with that version, as a replaced
+   one may, it counts as switched back and nothing is written to it. Otherwise a retreat stops short if an
+   old image is gone. It also stops if the boards contradict the journal.
 5. Once every board has confirmed, the old images are erased. Before each one, all four boards have
    to answer with the versions that the scheme ends on.
 
@@ -110,7 +112,8 @@ These machines refuse every update until they're serviced. The Start button stil
   through, and a return to the old versions is cut short while its images are being copied.
 - **The update is still open, and can't end.** That's so if a board was replaced partway through with one
   on a version that the scheme doesn't name, or a confirmed board with one that doesn't run the new image
-  from the new slot. It's also so if a retreat comes to a board that it can't switch back.
+  from the new slot. It's also so if a retreat comes to a board that neither runs its old version nor has
+  it in its old slot, or if a board that it has passed no longer runs its own.
 - **The journal is damaged.**
 
 ## What's proved
@@ -150,6 +153,9 @@ record of which slot to boot.
 - **A confirmed board that dies.** If the main board finds one silent, and the other confirmed boards on
   their new images, it begins a retreat, or halts if all four steps are confirmed. It's only tested that
   it always looks for one, writes that retreat to the journal, and brings the board back.
+- **A retreat** switches a board only to a slot that holds its old version, and goes past one without a
+  switch only if it has just answered with that version. It never stops for want of the version that a
+  board is running. That it then goes on to end all old is only tested.
 - **An old image** is erased by the updater only when the journal has every board confirmed, every
   updated board has just said that it runs its new image, and every other its old version. Staging
   erases nothing until all four have answered with the versions that the scheme starts on, and writes

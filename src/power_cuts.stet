@@ -106,15 +106,38 @@ fn act(edit model: Model, edit open: Journal) {
 
   // The arms are alike so that each kind of action gets its own proof. `cases` is too slow here.
   match open.progress.next_action() {
-    :try_new(turn) => {
-      // No board has two steps, so a trial doesn't change what the confirmed boards answer.
-      prove every at in 0..turn { open.scheme.steps[at].board != open.scheme.steps[turn].board }
-      with Boards, JournalFlash = edit model { updater.act(edit open) }
-    }
+    :try_new(turn) => try_new(edit model, edit open, turn)
     :restore_old(_) => with Boards, JournalFlash = edit model { updater.act(edit open) }
     :erase_old(_) => with Boards, JournalFlash = edit model { updater.act(edit open) }
     :give_up | :finished => with Boards, JournalFlash = edit model { updater.act(edit open) }
   }
+}
+
+// The hardest case of `act`. Its proof is only found by itself, and a claim at a time.
+fn try_new(edit model: Model, edit open: Journal, _turn: progress.StepIndex) {
+  proved require model.is_awake(),
+    is_in_step(model, open),
+    open.progress.next_action() == :try_new(_turn)
+  claim has_update(model, (old open).scheme)
+  claim if model.power.is_on { succeeds }
+  claim if model.power.is_on { model.is_awake() }
+  claim if model.power.is_on { is_in_step(model, open) }
+  claim only_sound_boards_passed(old model, model)
+  claim if succeeds {
+    open.progress.marks_left() < (old open).progress.marks_left()
+  }
+
+  prove every step in open.scheme.steps {
+    version = model.boards[Int(step.board)].would_boot()
+    version == step.old_version or version == step.final_version()
+  }
+
+  // No board has two steps, so a trial doesn't change what the confirmed boards answer.
+  prove every at in 0.._turn {
+    open.scheme.steps[at].board != open.scheme.steps[_turn].board
+  }
+
+  with Boards, JournalFlash = edit model { updater.act(edit open) }
 }
 
 spec fn has_finished(model: Model) -> Bool {

@@ -112,7 +112,8 @@ pub fn act(edit open: Journal) {
       and roll_call.ask_confirmed(old open) returned :all_new
   }
 
-  // A board is marked as confirmed or restored only once it has been switched.
+  // A board is marked as confirmed or restored only once it has been switched. One that already
+  // runs its old version, as a replaced board may, needs no switch to be restored.
   claim before journal.mark(_, new) {
     if new is :confirmed {
       0 <= turn < board_count and (steps[turn].new is none or Boards.select called)
@@ -120,7 +121,22 @@ pub fn act(edit open: Journal) {
   }
 
   claim before journal.mark(_, new) {
-    if new is :settled and is_retreating { Boards.select called }
+    if new is :settled and is_retreating {
+      Boards.select called
+        or (0 <= turn < board_count
+          and last Boards.running(steps[turn].board) returned answer
+          and answer?.image.version == steps[turn].old_version)
+    }
+  }
+
+  // A retreat never switches a board to a slot that has lost its old version.
+  claim before Boards.select(board, slot) {
+    if is_retreating {
+      0 <= turn < board_count
+        and any Boards.inspect(asked, inspected) returned held {
+          asked == board and inspected == slot and held?.version == steps[turn].old_version
+        }
+    }
   }
 
   // A failed trial turns the update around, unless that can't be marked yet, and nothing turns it
@@ -193,8 +209,12 @@ pub fn act(edit open: Journal) {
       if not roll_call.later_run_old_versions(open, at) { fail Halt.boards_disagree }
       step = open.scheme.steps[at]
       held = Boards.inspect(step.board, open.old_slots[at])
-      if held?.version != step.old_version { fail Halt.old_image_lost }
-      Boards.select(step.board, open.old_slots[at])
+      if held?.version == step.old_version {
+        Boards.select(step.board, open.old_slots[at])
+      } else if Boards.running(step.board)?.image.version != step.old_version {
+        fail Halt.old_image_lost
+      }
+
       journal.mark(edit open.progress, :settled)
     }
     :erase_old(at) => {
