@@ -813,3 +813,53 @@ test "in a fleet, only a combination in which it can't go last gets the warning"
       == "fourboards: some machines have no safe order, so nothing was changed\n"
   })
 }
+
+test "a comment that ends with a lone CR doesn't hide the machines after it" with scenarios {
+  with_tool(() => {
+    write_file("washer/fleet.txt", "1200 1.4 5.0 1.0 3.1 # a\r7 2.0 5.0 1.0 3.1\r")
+    stdout = """
+      1,200 on motor 1.4, display 5.0, heater 1.0, radio 3.1
+        Safe order: radio, display, motor, heater
+        Of 645 runs in all, 101 ended on the new images, 544 on the old, and 0 were unsafe.
+      7 on motor 2.0, display 5.0, heater 1.0, radio 3.1
+        No safe order
+          Even before the update, motor 2.0 can't talk to display 5.0.
+      Machines: 1,200 to update, 0 up to date, 7 with no safe order
+
+      """
+    stderr = "fourboards: some machines have no safe order, so nothing was changed\n"
+    expect run_command("washer --fleet --cuts 1 --out bundle")
+      == CommandResult { exit_code: 1, stdout, stderr }
+    expect read_file("bundle") is none
+  })
+}
+
+test "a comment that ends with a lone CR doesn't hide a slot line" with scenarios {
+  with_fleet("{heater_only}\n# size\rslot heater 4096\n", "", () => {
+    write_file("u/heater.bin", "h".repeat(3841))
+    expect run_command("u --cuts 1")
+      == refusal("heater.bin needs 4097 bytes, but heater's slot has 4096")
+  })
+}
+
+test "line endings may be mixed, and each counts as one line" with scenarios {
+  with_tool(() => {
+    write_file("washer/fleet.txt", "1 1.4 5.0 1.0 3.1\r\r\n# a\n\r0 1.4 5.0 1.0 3.1\n")
+    expect run_command("washer --fleet --cuts 1")
+      == refusal("fleet.txt: line 5: 0 isn't a plain count from 1 to 999999999")
+
+    machines = "# counts\r1000 1.4 5.0 1.0 3.1\r\n40 2.0 5.1 1.1 4.0\n\r200 1.4 5.0 1.0 3.1"
+    write_file("washer/fleet.txt", machines)
+    write_file("washer/update.txt", washer.replace("\n", "\r"))
+    stdout = """
+      1,200 on motor 1.4, display 5.0, heater 1.0, radio 3.1
+        Safe order: radio, display, motor, heater
+        Of 645 runs in all, 101 ended on the new images, 544 on the old, and 0 were unsafe.
+      40 on motor 2.0, display 5.1, heater 1.1, radio 4.0
+        Up to date
+      Machines: 1,200 to update, 40 up to date, 0 with no safe order
+
+      """
+    expect run_command("washer --fleet --cuts 1") == CommandResult { exit_code: 0, stdout }
+  })
+}
