@@ -1,3 +1,5 @@
+import ./samples { LineEnding }
+
 test "lines with the same combination are added together" {
   text = """
     \u{feff}# count motor display heater radio
@@ -59,4 +61,21 @@ test "a damaged fleet is read or refused, with no panic" (at: u8, noise: [u8]) {
   whole = "1200 1.4 5.0 1.0 3.1\n7 2.0 5.0 1.0 3.1 # replaced\n".bytes
   cut = Int(at) % whole.size
   expect not complaint(concat([whole[..cut], noise, whole[cut..]])).is_empty()
+}
+
+const sample_lines: List<Text> = ["", "# caf\u{e9}", "1 1.4 5.0 1.0 3.1", "1 2.0 5.0 1.0 3.1 # a"]
+
+test "with any mix of line endings, every machine and every line is counted" (
+  drawn: [(u8, LineEnding)],
+) {
+  lines = drawn.map(((pick, ending)) => (sample_lines[Int(pick) % sample_lines.size], ending))
+  text = samples.text_of(lines)
+  expect parse("{text}1 1.4 5.0 1.0 3.1").values().sum()
+    == lines.count(line => line.0.starts_with("1")) + 1
+
+  next = "line {lines.size + 1}"
+  expect complaint("{text}1") == "{next}: expected COUNT MOTOR DISPLAY HEATER RADIO"
+  for start in ["", "# caf"] {
+    expect complaint(concat([text, start, [0xe9], "\r", [0xff]])) == "{next}: it isn't UTF-8"
+  }
 }

@@ -1,3 +1,5 @@
+import ./samples { LineEnding }
+
 const boards_text = """
   board motor 1.4 -> 2.0 motor.bin  # the only change
   board display 5.0
@@ -95,4 +97,41 @@ test "any other last line is refused, with its line" {
   for second in Board.all {
     expect complaint("last heater\n\nlast {second}") == "line 3: there are two last lines"
   }
+}
+
+test "a line ends at LF, CR LF or CR, in any mix" (drawn: [(Text, LineEnding)]) {
+  lines = drawn.map(((noise, ending)) => {
+    (noise.replace("\n", "").replace("\r", "").replace("\u{feff}", ""), ending)
+  })
+
+  expect lines_of("{samples.text_of(lines)}end") == lines.map(line => line.0[..]) + ["end"]
+}
+
+test "nothing else ends a line" {
+  other = each("\u{0}", "\u{b}", "\u{c}", "\u{1a}", "\u{1e}", "\u{85}", "\u{2028}", "\u{2029}")
+  expect complaint("# a{other}wash\nlast") == "line 2: expected last NAME"
+}
+
+const extra_lines: List<Text> = [
+  "",
+  "# a",
+  "talk motor * radio * # a",
+  "slot motor 4096",
+  "last radio",
+  "last",
+]
+
+test "the kind of line ending never changes what's read, or a message" (
+  endings: [LineEnding; 5],
+  extras: [(u8, LineEnding)],
+) {
+  var lines = List<(Text, LineEnding)>()
+  for at, line in boards_text.lines() { lines.push((line, endings[at])) }
+  for (pick, ending) in extras {
+    lines.push((extra_lines[Int(pick) % extra_lines.size], ending))
+  }
+
+  (mixed, plain) = (samples.text_of(lines), lines.map(line => line.0).join("\n"))
+  expect complaint(mixed) == complaint(plain)
+  if complaint(plain) == "accepted" { expect parse(mixed) == parse(plain) }
 }

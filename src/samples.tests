@@ -109,3 +109,21 @@ pub fn fit(edit machine: Machine, board: Board, slot: Slot, major: u16, bytes: [
 
   _ = machine.take_log()
 }
+
+pub table LineEnding | chars: Str {
+  lf                 | "\n"
+  cr_lf              | "\r\n"
+  cr                 | "\r"
+}
+
+// Puts each line before its ending. An LF straight after a lone CR would make one ending of the
+// two, so that's written as CR LF.
+pub fn text_of(lines: [(Text, LineEnding)]) -> Text {
+  var text = ""
+  for (line, ending) in lines {
+    text.add(line)
+    text.add(if ending is :lf and text.ends_with("\r") { "\r\n" } else { ending.chars })
+  }
+
+  text
+}
