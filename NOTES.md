@@ -22,8 +22,10 @@
 10. A bundle is saved only if every listed machine is up to date, or has a safe, rehearsed scheme in it.
 11. A machine only ever takes the scheme that was made for its own four versions.
 12. The order that I'm shown is the one that's rehearsed and saved.
-13. An update with no `last` line gets the same report, scheme and bundle as before there was such a line.
+13. An update with no `last` line gets the same report, scheme and bundle as before there was such a line,
+    except where README.md's rule on line endings says otherwise.
 14. A retreat never takes a working machine off the safe order.
+15. The kind of line ending never changes an answer.
 
 ## Other rules
 - The main board is a fifth board, which keeps the journal and the table, and isn't updated itself.

@@ -35,7 +35,8 @@ The folder has the new images and a file named update.txt, with a `board` line f
     slot motor 65536                   # each of its two slots has this many bytes
     last display                       # switches after all the others
 
-Two versions can talk only if a `talk` line says so.
+Two versions can talk only if a `talk` line says so. A line ends at LF, CR LF or a lone CR, in any mix, and
+at nothing else. The line numbers in messages count the same way.
 
 Each board may have one `slot` line, anywhere in the file. The size is plain digits with no leading
 zero, and a multiple of 4096 from 4096 to 4294967296. An image needs its own size plus a 256-byte header
@@ -52,8 +53,8 @@ versions that can't talk. So look for that warning, or at the order, before you 
 
 ## A fleet
 With `--fleet`, the folder also has a fleet.txt. Each line is a count of machines, from 1 to 999999999
-in plain digits, and then their motor, display, heater and radio versions. Versions, spacing and
-comments are as in update.txt, and lines with the same combination are added together.
+in plain digits, and then their motor, display, heater and radio versions. Versions, spacing, line
+endings and comments are as in update.txt, and lines with the same combination are added together.
 
     1200 1.4 5.0 1.0 3.1
 

@@ -34,8 +34,9 @@ pub fn parse(bytes: [u8]) -> Fleet fails Invalid {
   }
 
   text = bytes.utf8() else {
-    index = bytes.split('\n').list().find_where(line => line.utf8() is none) else panic("one isn't")
-    fail Invalid { message: "line {index + 1}: it isn't UTF-8" }
+    bad_at = bytes.find_invalid_utf8() else panic("some byte isn't valid")
+    line_number = lines_of(bytes[..bad_at + 1].utf8_lossy()).size
+    fail Invalid { message: "line {line_number}: it isn't UTF-8" }
   }
 
   var fleet: Fleet = Map()

@@ -63,7 +63,10 @@ spec fn names_last(words: [Str], board: Board) -> Bool {
   words is ["last", name] and name == board.name
 }
 
-pub fn lines_of(text: Str) -> List<Str> { text.trim_prefix("\u{feff}").lines() }
+// A line ends at LF, CR LF or a lone CR. `lines` only knows the first two.
+pub fn lines_of(text: Str) -> List<Str> {
+  text.trim_prefix("\u{feff}").lines().flat_map(line => line.split('\r').list())
+}
 
 pub fn words_of(line: Str) -> List<Str> { line.cut('#').0.words().list() }
 
