@@ -863,3 +863,34 @@ test "line endings may be mixed, and each counts as one line" with scenarios {
     expect run_command("washer --fleet --cuts 1") == CommandResult { exit_code: 0, stdout }
   })
 }
+
+test "two boards can't have the same image file, even if no listed machine needs it"
+    with scenarios {
+  with_fleet(washer.replace("heater.bin", "motor.bin"), "40 2.0 5.1 1.1 4.0\n", () => {
+    expect run_command("u --cuts 1 --out scheme")
+      == refusal("motor and heater have the same image file")
+
+    write_file(
+      "u/update.txt",
+      washer.replace("heater.bin", "display.bin").replace("radio.bin", "motor.bin"),
+    )
+    expect run_command("u --fleet --cuts 1 --out scheme")
+      == refusal("motor and radio have the same image file")
+    expect read_file("scheme") == "earlier"
+  })
+}
+
+test "separate image files may have equal bytes" with scenarios {
+  with_tool(() => {
+    write_file("washer/heater.bin", "motor")
+    write_file("washer/fleet.txt", "3 1.4 5.0 1.0 3.1\n")
+    stdout = """
+      3 on motor 1.4, display 5.0, heater 1.0, radio 3.1
+        Safe order: radio, display, motor, heater
+        Of 645 runs in all, 101 ended on the new images, 544 on the old, and 0 were unsafe.
+      Machines: 3 to update, 0 up to date, 0 with no safe order
+
+      """
+    expect run_command("washer --fleet --cuts 1") == CommandResult { exit_code: 0, stdout }
+  })
+}
