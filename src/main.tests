@@ -1,5 +1,6 @@
 // These tests run the real main on a simulated computer.
 import crc
+import file_details
 import server/scenarios {
   CommandResult, check_all_or_nothing, read_file, read_file_bytes, run_command, write_file,
 }
@@ -892,5 +893,72 @@ test "separate image files may have equal bytes" with scenarios {
 
       """
     expect run_command("washer --fleet --cuts 1") == CommandResult { exit_code: 0, stdout }
+  })
+}
+
+type FileNumber = Int where 0 <= it < 4
+type Route = name | symlink | hard_link
+
+fn name_of(file: FileNumber, route: Route) -> Text {
+  match route {
+    :name => "image{file}.bin"
+    :symlink | :hard_link => "image{file}.{route}"
+  }
+}
+
+// Makes four files with equal bytes, and both kinds of link to each.
+fn make_linked_files() {
+  for file in 0..4 {
+    io.save("u/image{file}.bin", "image")
+    file_details.make_symlink_below(
+      io.Folder.open_to_edit("u"),
+      "image{file}.symlink",
+      "image{file}.bin",
+    )
+    file_details.make_hard_link("u/image{file}.bin", "u/image{file}.hard_link")
+  }
+}
+
+fn main_with_links() -> u8 {
+  make_linked_files() catch e { panic("the files weren't made: {e}") }
+  main()
+}
+
+test "the first two boards that reach one file are named, however they reach it" (
+  images: [(FileNumber, Route)?; 4],
+  is_fleet: Bool,
+) with scenarios {
+  if images.all(image => image is none) { return }
+  var update = heater_only.lines()[4..].join("\n"), pairs = List<Text>()
+  for at, board in Board.all {
+    new = if images[at] is some((file, route)) { " -> 2.0 {name_of(file, route)}" } else { "" }
+    update = "board {board} 1.0{new}\n{update}"
+    for later in at + 1..4 {
+      if images[at] is some((own, _)) and images[later] is some((other, _)) and own == other {
+        pairs.push("{board} and {Board.all[later]}")
+      }
+    }
+  }
+
+  files = [("u/update.txt", update.bytes), ("u/fleet.txt", "1 1.0 1.0 1.0 1.0".bytes)]
+  scenarios.run(main_with_links, autostart: false, files: files, () => {
+    result = run_command("u --cuts 1 --out saved{if is_fleet { " --fleet" } else { "" }}")
+    if pairs.first() is some(pair) {
+      expect result == refusal("{pair} have the same image file")
+    } else {
+      expect result.exit_code == 0
+    }
+
+    expect (read_file_bytes("saved") is not none) == pairs.is_empty()
+  })
+}
+
+test "every image is checked by itself before any two are compared" with scenarios {
+  update = washer.replace("display.bin", "motor.bin")
+  with_fleet("{update}slot display 4096", "", () => {
+    write_file("u/radio.bin", "")
+    expect run_command("u") == refusal("radio.bin is empty")
+    write_file("u/motor.bin", "m".repeat(3841))
+    expect run_command("u") == refusal("motor.bin needs 4097 bytes, but display's slot has 4096")
   })
 }

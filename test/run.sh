@@ -20,6 +20,18 @@ grep -qx 'Machines: 1,500 to update, 40 up to date, 0 with no safe order' out
 test "$(wc -c < bundle)" -eq $((12 + 2 * 92))
 tail -c +9 bundle | head -c 92 | cmp scheme -
 
+# Two boards can't share an image file through either kind of link.
+cp -R "$examples/washer" linked
+for kind in -s -P; do
+  (cd linked && ln -f "$kind" motor.bin heater.bin)
+  code=0
+  "$PROGRAM" linked --out unsafe > out 2> err || code=$?
+  test "$code" -eq 2
+  test ! -s out
+  test ! -e unsafe
+  grep -q 'motor and heater have the same image file' err
+done
+
 # A million lines, in a thousand combinations that each need all four images.
 mkdir fleet
 cp "$examples"/washer/*.bin "$examples/washer/update.txt" fleet
