@@ -23,7 +23,7 @@
 11. A machine only ever takes the scheme that was made for its own four versions.
 12. The order that I'm shown is the one that's rehearsed and saved.
 13. An update with no `last` line gets the same report, scheme and bundle as before there was such a line,
-    except where README.md's rule on line endings says otherwise.
+    except where README.md's rules on line endings and shared image files say otherwise.
 14. A retreat never takes a working machine off the safe order.
 15. The kind of line ending never changes an answer.
 
@@ -60,6 +60,7 @@
 - Of several safe orders, the one that's chosen comes first by motor, display, heater, radio. If `last`
   names a board that gets a new image, and any safe order ends on it, the choice is among those that do.
 - `--out` may not name one of the inputs. fleet.txt is one only with `--fleet`.
+- A shared image file is looked for after each image is checked, and before `--out` and fleet.txt are.
 - A fleet run checks every image that update.txt names, even one that no listed machine needs.
 - A line of fleet.txt that isn't UTF-8 is bad input, even if it's a comment.
 - If some combination has no safe order, the others are still rehearsed, with a bundle of their schemes.

@@ -38,6 +38,9 @@ The folder has the new images and a file named update.txt, with a `board` line f
 Two versions can talk only if a `talk` line says so. A line ends at LF, CR LF or a lone CR, in any mix, and
 at nothing else. The line numbers in messages count the same way.
 
+Two boards with the same image file, by one name or through a link, are bad input. The message names the
+first such pair by motor, display, heater, radio. Separate files with equal bytes are accepted.
+
 Each board may have one `slot` line, anywhere in the file. The size is plain digits with no leading
 zero, and a multiple of 4096 from 4096 to 4294967296. An image needs its own size plus a 256-byte header
 page, and one that doesn't fit is bad input. **Without a `slot` line the size isn't checked,** so an
@@ -197,8 +200,8 @@ record of which slot to boot.
   scheme's bytes are laid out as src/scheme.stet says is only tested.
 
 ## What's only tested
-- Reading the `board` lines and their images, which `slot` and `last` lines are refused, and the messages
-  for bad input.
+- Reading the `board` lines and their images, that no two boards share an image file, which `slot` and
+  `last` lines are refused, and the messages for bad input.
 - That a run which succeeds does save its scheme or bundle, in the file that `--out` names.
 - That an update with no `last` line gets the same report and bytes as it did before there was one.
 - Reading and adding up a fleet's counts, and the order of its blocks and of a bundle's schemes. That a

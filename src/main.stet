@@ -111,16 +111,30 @@ fn read_images(folder: Path, update: Manifest) -> Images {
     images.described[at] = described
   }
 
+  refuse_shared_image(folder, update)
   images
+}
+
+fn refuse_shared_image(folder: Path, update: Manifest) {
+  for at, listed in update.new {
+    first = listed else continue
+    for later in at + 1..board_count {
+      second = update.new[later] else continue
+      if leads_to(image_path(folder, first.file), folder, second.file) {
+        fail bad_input("{Board.all[at]} and {Board.all[later]} have the same image file")
+      }
+    }
+  }
+}
+
+// Whether a path is this file in the folder, by its own name or through a link.
+fn leads_to(path: Path, folder: Path, file: Str) -> Bool {
+  io.is_same_file(path, image_path(folder, file)) catch io.Error(e) { fail bad_input("{e}") }
 }
 
 fn refuse_to_overwrite_input(out: Path, folder: Path, update: Manifest, text_files: [Text]) {
   for file in text_files + update.new.filter_map(new => new?.file) {
-    is_input = io.is_same_file(out, image_path(folder, file)) catch io.Error(e) {
-      fail bad_input("{e}")
-    }
-
-    if is_input { fail bad_input("--out would overwrite {file}") }
+    if leads_to(out, folder, file) { fail bad_input("--out would overwrite {file}") }
   }
 }
 
