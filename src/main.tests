@@ -962,3 +962,15 @@ test "every image is checked by itself before any two are compared" with scenari
     expect run_command("u") == refusal("motor.bin needs 4097 bytes, but display's slot has 4096")
   })
 }
+
+const heater_each: Str = embed "../test/heater_each.out"
+
+test "--each says that a board's second trial boot is trying it" with scenarios {
+  with_fleet(heater_only, "", () => {
+    lines = run_command("washer --each --cuts 1").stdout
+      .lines()
+      .map(line => line.words().list().join(" "))
+    expect lines.has("10 trying radio 1.4 5.0 1.0 3.1 retreats all old - in radio's trial boot")
+    expect run_command("u --each --cuts 1") == CommandResult { exit_code: 0, stdout: heater_each }
+  })
+}
