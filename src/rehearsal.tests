@@ -206,6 +206,23 @@ test "the trials of the update before don't count as confirmations" {
   expect not sample_rig().machine.has_passed_trial(each(Board.all))
 }
 
+test "every cut in a trial boot comes while its board is being tried" {
+  stays = Board.all.filter(_ => each(false, true))
+  if stays.size == board_count { return }
+  scheme = samples.scheme_from(1, stays)
+  var target = change.target
+  for step in scheme.steps { target[Int(step.board)] = step.final_version() }
+  scenarios =
+    rehearse(scheme, samples.contents(1), Change { ..change, target }, samples.table_of(none), 1)
+  for scenario in scenarios {
+    for cut in scenario.cuts {
+      if cut.operation is :trial(board) {
+        expect cut.during is some(:try_new(at)) and scheme.steps[at].board == board
+      }
+    }
+  }
+}
+
 fn rehearse_from_bundle(schemes: [Scheme]) -> List<Scenario> {
   table = table_for(samples.order)
   rehearse(samples.scheme_from(1), samples.contents(1), change, table, 1, bundles.encode(schemes))
