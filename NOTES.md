@@ -23,7 +23,7 @@
 11. A machine only ever takes the scheme that was made for its own four versions.
 12. The order that I'm shown is the one that's rehearsed and saved.
 13. An update with no `last` line gets the same report, scheme and bundle as before there was such a line,
-    except where README.md's rules on line endings and shared image files say otherwise.
+    except where README.md's rules on line endings, shared image files and trial boots' rows say otherwise.
 14. A retreat never takes a working machine off the safe order.
 15. The kind of line ending never changes an answer.
 

@@ -235,10 +235,13 @@ fn Rig.run_uncut(edit self) -> Ending {
 fn Rig.cut_everywhere(edit self, log: [Event], cuts_in_a_row: Int) -> List<Cut> {
   claim if are_safe(result) { every_waking_was_safe() }
 
-  var cuts = List<Cut>()
+  var cuts = List<Cut>(), during: Action? = none
   for at, event in log {
+    // A trial belongs to the action that has just marked it. The journal only says what a cut would
+    // lead to, and after the last try's mark that's giving up.
+    if event is not :trial(_, _) { during = @pending_action() }
+
     operation = operation_of(event)
-    during = @pending_action()
     before = @machine.checkpoint()
     (outcome, further) = @power_up(cuts_in_a_row - 1)
     cuts.push(Cut { operation, tear: none, during, outcome, further })
