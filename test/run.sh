@@ -40,6 +40,14 @@ awk 'BEGIN { for (i = 0; i < 1000000; i++) print "999999999 1.4 5.0 1.0 0." i % 
 grep -qx 'Machines: 999,999,999,000,000 to update, 0 up to date, 0 with no safe order' out
 test "$(wc -c < bundle)" -eq $((12 + 1000 * 92))
 
+# The same, with each line of both files ended by a lone CR.
+cp -R fleet returns
+for file in update.txt fleet.txt; do
+  tr '\n' '\r' < "fleet/$file" > "returns/$file"
+done
+"$PROGRAM" returns --fleet --cuts 1 --out same | diff out -
+cmp bundle same
+
 # With a last line. The heater already goes last, and the display can't in any of the thousand.
 cp -R fleet last
 echo 'last heater' >> last/update.txt
