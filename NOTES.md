@@ -1,11 +1,13 @@
 # Notes
 
 ## Open questions about the spec
-- **What should happen if there are safe orders, but none ends on the board that `last` names?** The
-  ticket says that it switches last, but that would break rule 2, and "No safe order" would break rule 5.
-  So the line has no effect on that update or combination, and a warning on standard error says why.
-  The command still exits with 0 and saves, so **that board then switches before some other.** Would you
-  rather have it refuse, with a message of its own? examples/washer with `last display` is such a case.
+- **Should old images block the next update when no board contradicts the journal?** They don't. If it
+  says that the update went through, and every updated board runs its new image from its new slot, they
+  count as confirmed for rule 3, even if the last marks were stray. A return to the old versions looks
+  just the same once it's cut short in staging, so blocking would let one power cut end all updates.
+- **Should staging clear a journal that a repaired machine contradicts?** It doesn't, until it opens the
+  next. So on such a machine, that same cut can leave it needing service, as README.md says. Clearing the
+  journal first would prevent that, at the cost of one more write.
 
 ## Rules that must always hold
 1. My machine never starts a wash with an incompatible pair of boards.
@@ -23,7 +25,7 @@
 11. A machine only ever takes the scheme that was made for its own four versions.
 12. The order that I'm shown is the one that's rehearsed and saved.
 13. An update with no `last` line gets the same report, scheme and bundle as before there was such a line,
-    except where README.md's rules on line endings, shared image files and trial boots' rows say otherwise.
+    except where README.md says otherwise of line endings, shared image files or `trying BOARD`.
 14. A retreat never takes a working machine off the safe order.
 15. The kind of line ending never changes an answer.
 
