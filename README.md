@@ -113,8 +113,8 @@ version from either slot, as long as there's a scheme for the four versions.
 These machines refuse every update until they're serviced. The Start button still goes by their versions.
 - **The update may really be unfinished.** The boards contradict the journal, and an updated board runs
   that scheme's new image from its new slot while its old slot still holds its old version. That's so if
-  you fit such a board after a retreat. It's also so if a board is replaced after an update that went
-  through, and a return to the old versions is cut short while its images are being copied.
+  you fit such a board after a retreat. It can also happen if a board is replaced after an update that
+  went through, and a return to the old versions is cut short while its images are being copied.
 - **The update is still open, and can't end.** That's so if a board was replaced partway through with one
   on a version that the scheme doesn't name, or a confirmed board with one that doesn't run the new image
   from the new slot. It's also so if a retreat comes to a board that neither runs its old version nor has
@@ -123,8 +123,8 @@ These machines refuse every update until they're serviced. The Start button stil
 
 ## What's proved
 These rules go by the input as it was read. Splitting update.txt and fleet.txt into lines and words, and
-reading a version number, are only tested. *Staging* is steps 1 and 2 above, and a *selector* is a board's
-record of which slot to boot.
+reading a version number, are only tested, and so is that the kind of line ending changes no answer.
+*Staging* is steps 1 and 2 above, and a *selector* is a board's record of which slot to boot.
 
 - **The table** allows a pair of versions exactly when a `talk` line names it, either way round.
 - **An image that doesn't fit** the size in its board's `slot` line gets no search, report or rehearsal,
