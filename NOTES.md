@@ -1,33 +1,22 @@
 # Notes
 
-## Open questions about the spec
-- **Should old images block the next update when no board contradicts the journal?** They don't. If it
-  says that the update went through, and every updated board runs its new image from its new slot, they
-  count as confirmed for rule 3, even if the last marks were stray. A return to the old versions looks
-  just the same once it's cut short in staging, so blocking would let one power cut end all updates.
-- **Should staging clear a journal that a repaired machine contradicts?** It doesn't, until it opens the
-  next. So on such a machine, that same cut can leave it needing service, as README.md says. Clearing the
-  journal first would prevent that, at the cost of one more write.
-
 ## Rules that must always hold
 1. My machine never starts a wash with an incompatible pair of boards.
 2. However often the power fails, the boards wake up in a combination that can work together.
-3. No old image is erased until all the boards have confirmed their new ones, even if stray marks say
-   that the update has ended.
+3. No old image is erased until all the boards have confirmed their new ones, or while any board is silent
+   or on an unplanned version. Stray marks alone confirm nothing. But if the journal says that the update
+   went through, and every updated board runs its new image from its new slot, they count as confirmed.
 4. Once the power stays on, every board ends up on its new image, or every board on its old one.
    If a new image keeps failing its trial boot, it's the old one.
 5. I'm told that there's no safe order exactly when there's none, and then nothing is changed.
-6. A wrong mark or a damaged spare slot may stop an update, but never breaks a working machine.
+6. No step of an update or a retreat takes a working machine off the safe order. A wrong mark or a
+   damaged spare slot may stop the update, but never breaks the machine.
 7. My machine never accepts an update that its own table would stop it washing on.
-8. No old image is erased while any board is silent or on an unplanned version.
-9. An image that doesn't fit its stated slot is never called safe.
-10. A bundle is saved only if every listed machine is up to date, or has a safe, rehearsed scheme in it.
-11. A machine only ever takes the scheme that was made for its own four versions.
-12. The order that I'm shown is the one that's rehearsed and saved.
-13. An update with no `last` line gets the same report, scheme and bundle as before there was such a line,
-    except where README.md says otherwise of line endings, shared image files or `trying BOARD`.
-14. A retreat never takes a working machine off the safe order.
-15. The kind of line ending never changes an answer.
+8. An image that doesn't fit its stated slot is never called safe.
+9. A bundle is saved only if every listed machine is up to date, or has a safe, rehearsed scheme in it.
+10. A machine only ever takes the scheme that was made for its own four versions.
+11. The order that I'm shown is the one that's rehearsed and saved.
+12. The kind of line ending never changes an answer.
 
 ## Other rules
 - The main board is a fifth board, which keeps the journal and the table, and isn't updated itself.
