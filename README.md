@@ -11,7 +11,7 @@ simulated NOR flash, cutting the power at every write and failing every trial bo
     tmp/main examples/washer --fleet                   # a plan for each combination in a fleet
     tmp/main examples/deadlock                         # no safe order, and why
 
-[test/washer.out](test/washer.out) is what the first run prints. In its table of cuts, the versions
+[test/reports/washer.out](test/reports/washer.out) is what the first run prints. In its table of cuts, the versions
 are what the boards wake up on, and the last column counts how it ends when the recovery is cut too.
 Every cut in a board's trial boot says `trying BOARD`.
 

@@ -34,6 +34,14 @@ fn with_tool(scene: fn()) {
   scenarios.run(main, autostart: false, files: files.map(x => (x.0, x.1.bytes)), scene)
 }
 
+const long_reports = embed "../test/reports/"
+
+// A report of more than ten lines is kept in test/reports, and a shorter one in its test.
+fn long_report(name: Str) -> Text {
+  (_, bytes) = long_reports.first_where(file => file.0 == name) else panic("there's no {name}")
+  bytes.utf8() else panic("a report is text")
+}
+
 fn refusal(message: Str) -> CommandResult {
   CommandResult { exit_code: 2, stderr: "fourboards: {message}\n" }
 }
@@ -231,48 +239,7 @@ test "an image that just fills its slot gets the whole report" with scenarios {
         talk heater * radio *
         """,
     )
-    stdout = """
-      Safe order
-        1. motor stays on 1.4
-        2. display stays on 5.0
-        3. heater 1.0 -> 1.1
-        4. radio stays on 3.1
-
-      Boot journal scheme: 92 bytes, with 17 one-byte marks to record progress
-        46424a3100010004000000000000000000000000000000000001050000000000
-        000000000000000000000000000002010000000000010001000000000f0000a0
-        aa6b0c03030001000000000000000000000000000000000082fa928e
-
-        last confirmed  to continue           to retreat
-        nothing         try heater            restore heater
-        heater          erase the old images  never
-        The main board retreats if a trial fails, or is cut short 2 times.
-        It also retreats if a confirmed board stops answering.
-
-      Power cuts when every trial passes, and the versions that wake up
-           cuts  during                motor  display  heater  radio  main board  ends on  if cut again
-           1-68  staging heater        1.4    5.0      1.0     3.1    is idle     all old  -
-          69-84  opening the journal   1.4    5.0      1.0     3.1    is idle     all old  -
-          85-88  passing over motor    1.4    5.0      1.0     3.1    continues   all new  -
-          89-92  passing over display  1.4    5.0      1.0     3.1    continues   all new  -
-         93-105  trying heater         1.4    5.0      1.0     3.1    continues   all new  -
-        106-109  trying heater         1.4    5.0      1.1     3.1    continues   all new  -
-        110-113  passing over radio    1.4    5.0      1.1     3.1    continues   all new  -
-        114-117  passing over motor    1.4    5.0      1.1     3.1    continues   all new  -
-        118-121  passing over display  1.4    5.0      1.1     3.1    continues   all new  -
-        122-129  erasing old heater    1.4    5.0      1.1     3.1    continues   all new  -
-            130  passing over radio    1.4    5.0      1.1     3.1    continues   all new  -
-        131-133  passing over radio    1.4    5.0      1.1     3.1    is idle     all new  -
-
-      Failed trial boots
-        failed trial boot           ends on  with power cuts too
-        heater fails its self-test  all old  29 old
-        heater trips the power      all old  34 old
-
-      With no cut and no failed trial, the boards end on all new.
-      Of 199 runs in all, 50 ended on the new images, 149 on the old, and 0 were unsafe.
-
-      """
+    stdout = long_report("full_slot.out")
     expect run_command("washer --cuts 1") == CommandResult { exit_code: 0, stdout }
   })
 }
@@ -329,21 +296,7 @@ const heater_only = """
 
 test "a fleet gets a block for each combination, and a bundle in version order" with scenarios {
   with_fleet(two_images, mixed_fleet, () => {
-    stdout = """
-      1,200 on motor 1.4, display 5.0, heater 1.0, radio 3.1
-        Safe order: heater, motor
-        Of 267 runs in all, 67 ended on the new images, 200 on the old, and 0 were unsafe.
-      300 on motor 1.4, display 5.2, heater 1.1, radio 3.1
-        Safe order: motor
-        Of 115 runs in all, 50 ended on the new images, 65 on the old, and 0 were unsafe.
-      75 on motor 1.2, display 5.0, heater 0.9, radio 2.0
-        Safe order: motor, heater
-        Of 251 runs in all, 67 ended on the new images, 184 on the old, and 0 were unsafe.
-      40 on motor 2.0, display 5.0, heater 1.1, radio 3.1
-        Up to date
-      Machines: 1,575 to update, 40 up to date, 0 with no safe order
-
-      """
+    stdout = long_report("mixed_fleet.out")
     expect run_command("u --fleet --cuts 1 --out bundle") == CommandResult { exit_code: 0, stdout }
 
     // Each scheme is the one that its update gets alone.
@@ -389,28 +342,7 @@ test "if any combination has no safe order, all are reported and nothing is save
     40 2.0 5.0 1.1 3.1
     """
   with_fleet(update, machines, () => {
-    stdout = """
-      5,000 on motor 1.4, display 4.0, heater 1.0, radio 3.1
-        No safe order
-          After the update, motor 2.0 can't talk to display 4.0.
-      900 on motor 1.4, display 5.0, heater 1.0, radio 3.1
-        Safe order: heater, motor
-        Of 267 runs in all, 67 ended on the new images, 200 on the old, and 0 were unsafe.
-      40 on motor 2.0, display 5.0, heater 1.1, radio 3.1
-        Up to date
-      7 on motor 1.2, display 5.0, heater 1.0, radio 3.1
-        No safe order
-          motor 2.0 can't talk to heater 1.0, so heater has to go before motor.
-          heater 1.1 can't talk to motor 1.2, so motor has to go before heater.
-      3 on motor 2.0, display 4.0, heater 1.1, radio 3.1
-        No safe order
-          Even before the update, motor 2.0 can't talk to display 4.0.
-      2 on motor 2.0, display 5.0, heater 1.0, radio 3.1
-        No safe order
-          Even before the update, motor 2.0 can't talk to heater 1.0.
-      Machines: 900 to update, 40 up to date, 5,012 with no safe order
-
-      """
+    stdout = long_report("stuck_fleet.out")
     stderr = "fourboards: some machines have no safe order, so nothing was changed\n"
     expect run_command("u --fleet --cuts 1 --out scheme")
       == CommandResult { exit_code: 1, stdout, stderr }
@@ -431,19 +363,7 @@ test "counts are added together, and ties go by version order" with scenarios {
     999999999 1.4 5.0 1.2 3.1
     """
   with_fleet(heater_only, machines, () => {
-    stdout = """
-      4,999,999,995 on motor 1.4, display 5.0, heater 1.2, radio 3.1
-        Safe order: heater
-        Of 2,366 runs in all, 1,159 ended on the new images, 1,207 on the old, and 0 were unsafe.
-      5 on motor 1.9, display 5.0, heater 1.1, radio 9.0
-        Up to date
-      5 on motor 1.9, display 5.0, heater 1.1, radio 10.0
-        Up to date
-      5 on motor 1.10, display 5.0, heater 1.1, radio 3.1
-        Up to date
-      Machines: 4,999,999,995 to update, 15 up to date, 0 with no safe order
-
-      """
+    stdout = long_report("tied_fleet.out")
     expect run_command("u --fleet") == CommandResult { exit_code: 0, stdout }
   })
 }
@@ -556,63 +476,7 @@ fn saved_order(file: Str) -> List<Board>? {
 
 test "the board that a last line names is shown, rehearsed and saved last" with scenarios {
   with_fleet("{four_images}\nlast display", "", () => {
-    stdout = """
-      Safe order
-        1. motor 1.4 -> 2.0
-        2. heater 1.0 -> 1.1
-        3. radio 3.1 -> 4.0
-        4. display 5.0 -> 5.1
-
-      Boot journal scheme: 92 bytes, with 17 one-byte marks to record progress
-        46424a31000100040000000200000000002c01000076f4381802010000000000
-        0100010000000a000000c84aa8660303000100000004000000000005000000ff
-        9b71700105000000000005000100000014000000a9bdde088e322e61
-
-        last confirmed  to continue           to retreat
-        nothing         try motor             restore motor
-        motor           try heater            restore heater, motor
-        heater          try radio             restore radio, heater, motor
-        radio           try display           restore display, radio, heater, motor
-        display         erase the old images  never
-        The main board retreats if a trial fails, or is cut short 2 times.
-        It also retreats if a confirmed board stops answering.
-
-      Power cuts when every trial passes, and the versions that wake up
-           cuts  during               motor  display  heater  radio  main board  ends on  if cut again
-           1-16  staging motor        1.4    5.0      1.0     3.1    is idle     all old  -
-          17-28  staging heater       1.4    5.0      1.0     3.1    is idle     all old  -
-          29-40  staging radio        1.4    5.0      1.0     3.1    is idle     all old  -
-          41-52  staging display      1.4    5.0      1.0     3.1    is idle     all old  -
-          53-68  opening the journal  1.4    5.0      1.0     3.1    is idle     all old  -
-          69-81  trying motor         1.4    5.0      1.0     3.1    continues   all new  -
-          82-85  trying motor         2.0    5.0      1.0     3.1    continues   all new  -
-          86-98  trying heater        2.0    5.0      1.0     3.1    continues   all new  -
-         99-102  trying heater        2.0    5.0      1.1     3.1    continues   all new  -
-        103-115  trying radio         2.0    5.0      1.1     3.1    continues   all new  -
-        116-119  trying radio         2.0    5.0      1.1     4.0    continues   all new  -
-        120-132  trying display       2.0    5.0      1.1     4.0    continues   all new  -
-        133-136  trying display       2.0    5.1      1.1     4.0    continues   all new  -
-        137-144  erasing old motor    2.0    5.1      1.1     4.0    continues   all new  -
-        145-152  erasing old heater   2.0    5.1      1.1     4.0    continues   all new  -
-        153-160  erasing old radio    2.0    5.1      1.1     4.0    continues   all new  -
-        161-165  erasing old display  2.0    5.1      1.1     4.0    continues   all new  -
-        166-168  erasing old display  2.0    5.1      1.1     4.0    is idle     all new  -
-
-      Failed trial boots
-        failed trial boot            ends on  with power cuts too
-        motor fails its self-test    all old  13 old
-        motor trips the power        all old  18 old
-        heater fails its self-test   all old  42 old
-        heater trips the power       all old  47 old
-        radio fails its self-test    all old  71 old
-        radio trips the power        all old  76 old
-        display fails its self-test  all old  100 old
-        display trips the power      all old  105 old
-
-      With no cut and no failed trial, the boards end on all new.
-      Of 649 runs in all, 101 ended on the new images, 548 on the old, and 0 were unsafe.
-
-      """
+    stdout = long_report("last_display.out")
     expect run_command("u --cuts 1 --out scheme") == CommandResult { exit_code: 0, stdout }
     expect saved_order("scheme") == [:motor, :heater, :radio, :display]
   })
@@ -635,58 +499,7 @@ test "the last board goes after one that stays, and the others still wait for ea
     talk display 5.1 heater 1.1
     """
   with_fleet(update, "", () => {
-    stdout = """
-      Safe order
-        1. heater 1.0 -> 1.1
-        2. display 5.0 -> 5.1
-        3. radio stays on 3.1
-        4. motor 1.4 -> 2.0
-
-      Boot journal scheme: 92 bytes, with 17 one-byte marks to record progress
-        46424a31020100000000000100010000000a000000c84aa86601050000000000
-        05000100000014000000a9bdde08030300010000000000000000000000000000
-        000000000100040000000200000000002c01000076f438184aa6c154
-
-        last confirmed  to continue           to retreat
-        nothing         try heater            restore heater
-        heater          try display           restore display, heater
-        display         try motor             restore motor, display, heater
-        motor           erase the old images  never
-        The main board retreats if a trial fails, or is cut short 2 times.
-        It also retreats if a confirmed board stops answering.
-
-      Power cuts when every trial passes, and the versions that wake up
-           cuts  during               motor  display  heater  radio  main board  ends on  if cut again
-           1-12  staging heater       1.4    5.0      1.0     3.1    is idle     all old  -
-          13-24  staging display      1.4    5.0      1.0     3.1    is idle     all old  -
-          25-40  staging motor        1.4    5.0      1.0     3.1    is idle     all old  -
-          41-56  opening the journal  1.4    5.0      1.0     3.1    is idle     all old  -
-          57-69  trying heater        1.4    5.0      1.0     3.1    continues   all new  -
-          70-73  trying heater        1.4    5.0      1.1     3.1    continues   all new  -
-          74-86  trying display       1.4    5.0      1.1     3.1    continues   all new  -
-          87-90  trying display       1.4    5.1      1.1     3.1    continues   all new  -
-          91-94  passing over radio   1.4    5.1      1.1     3.1    continues   all new  -
-         95-107  trying motor         1.4    5.1      1.1     3.1    continues   all new  -
-        108-111  trying motor         2.0    5.1      1.1     3.1    continues   all new  -
-        112-119  erasing old heater   2.0    5.1      1.1     3.1    continues   all new  -
-        120-127  erasing old display  2.0    5.1      1.1     3.1    continues   all new  -
-        128-131  passing over radio   2.0    5.1      1.1     3.1    continues   all new  -
-        132-136  erasing old motor    2.0    5.1      1.1     3.1    continues   all new  -
-        137-139  erasing old motor    2.0    5.1      1.1     3.1    is idle     all new  -
-
-      Failed trial boots
-        failed trial boot            ends on  with power cuts too
-        heater fails its self-test   all old  13 old
-        heater trips the power       all old  18 old
-        display fails its self-test  all old  42 old
-        display trips the power      all old  47 old
-        motor fails its self-test    all old  79 old
-        motor trips the power        all old  84 old
-
-      With no cut and no failed trial, the boards end on all new.
-      Of 429 runs in all, 84 ended on the new images, 345 on the old, and 0 were unsafe.
-
-      """
+    stdout = long_report("last_motor.out")
     expect run_command("u --cuts 1 --out scheme") == CommandResult { exit_code: 0, stdout }
     expect saved_order("scheme") == [:heater, :display, :radio, :motor]
   })
@@ -759,21 +572,7 @@ test "a last line applies to each of a fleet's combinations by itself" with scen
     40 2.0 5.1 1.1 3.1
     """
   with_fleet(update, machines, () => {
-    stdout = """
-      1,200 on motor 1.4, display 5.0, heater 1.0, radio 3.1
-        Safe order: heater, motor, display
-        Of 429 runs in all, 84 ended on the new images, 345 on the old, and 0 were unsafe.
-      300 on motor 1.4, display 5.1, heater 1.0, radio 3.1
-        Safe order: heater, motor
-        Of 267 runs in all, 67 ended on the new images, 200 on the old, and 0 were unsafe.
-      75 on motor 1.4, display 4.0, heater 1.1, radio 2.0
-        Safe order: motor, display
-        Of 267 runs in all, 67 ended on the new images, 200 on the old, and 0 were unsafe.
-      40 on motor 2.0, display 5.1, heater 1.1, radio 3.1
-        Up to date
-      Machines: 1,575 to update, 40 up to date, 0 with no safe order
-
-      """
+    stdout = long_report("last_in_fleet.out")
     expect run_command("u --fleet --cuts 1 --out bundle") == CommandResult { exit_code: 0, stdout }
     expect saved_orders("bundle") == [
       [:motor, :heater, :radio, :display],
@@ -963,14 +762,13 @@ test "every image is checked by itself before any two are compared" with scenari
   })
 }
 
-const heater_each: Str = embed "../test/heater_each.out"
-
 test "--each says that a board's second trial boot is trying it" with scenarios {
   with_fleet(heater_only, "", () => {
     lines = run_command("washer --each --cuts 1").stdout
       .lines()
       .map(line => line.words().list().join(" "))
     expect lines.has("10 trying radio 1.4 5.0 1.0 3.1 retreats all old - in radio's trial boot")
-    expect run_command("u --each --cuts 1") == CommandResult { exit_code: 0, stdout: heater_each }
+    stdout = long_report("heater_each.out")
+    expect run_command("u --each --cuts 1") == CommandResult { exit_code: 0, stdout }
   })
 }

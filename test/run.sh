@@ -2,9 +2,10 @@
 # Runs the built program, $PROGRAM, on the examples and on large images. It starts in an empty folder.
 set -eu
 examples=$(dirname "$0")/../examples
+reports=$(dirname "$0")/reports
 
 "$PROGRAM" "$examples/washer" --out scheme > out
-diff "$(dirname "$0")/washer.out" out
+diff "$reports/washer.out" out
 test "$(wc -c < scheme)" -eq 92
 
 code=0
@@ -51,7 +52,7 @@ cmp bundle same
 # With a last line. The heater already goes last, and the display can't in any of the thousand.
 cp -R fleet last
 echo 'last heater' >> last/update.txt
-"$PROGRAM" last 2> err | diff "$(dirname "$0")/washer.out" -
+"$PROGRAM" last 2> err | diff "$reports/washer.out" -
 test ! -s err
 echo 'last display' | cat - "$examples/washer/update.txt" > last/update.txt
 "$PROGRAM" last --fleet --cuts 1 --out unmoved 2> err | diff out -

@@ -1,0 +1,12 @@
+1,200 on motor 1.4, display 5.0, heater 1.0, radio 3.1
+  Safe order: heater, motor, display
+  Of 429 runs in all, 84 ended on the new images, 345 on the old, and 0 were unsafe.
+300 on motor 1.4, display 5.1, heater 1.0, radio 3.1
+  Safe order: heater, motor
+  Of 267 runs in all, 67 ended on the new images, 200 on the old, and 0 were unsafe.
+75 on motor 1.4, display 4.0, heater 1.1, radio 2.0
+  Safe order: motor, display
+  Of 267 runs in all, 67 ended on the new images, 200 on the old, and 0 were unsafe.
+40 on motor 2.0, display 5.1, heater 1.1, radio 3.1
+  Up to date
+Machines: 1,575 to update, 40 up to date, 0 with no safe order
