@@ -414,7 +414,7 @@ fn save_bundle_if_safe(offered: [u8], plans: [Plan], runs: Tally, out: Path?) {
   }
 }
 
-fn main() -> u8 {
+pub fn main() -> u8 {
   claim every run(_) failed stop { result == stop.exit_code }
   claim every run_fleet(_) failed stop { result == stop.exit_code }
   claim run called or run_fleet called or cli.read failed _

@@ -4,50 +4,14 @@ import file_details
 import server/scenarios {
   CommandResult, check_all_or_nothing, read_file, read_file_bytes, run_command, write_file,
 }
+import ./sample_folder {
+  all_can_talk, four_images, heater_only, long_report, mixed_fleet, motor_waits_for_heater,
+  radio_only, refusal, two_images, uniform_fleet, washer, with_folder,
+}
 import ./samples
 
-const washer: Str = embed "../examples/washer/update.txt"
-
-const radio_only = """
-  board motor 1.4
-  board display 5.0
-  board heater 1.0
-  board radio 3.1 -> 4.0 radio.bin
-  talk motor * display *
-  talk motor * heater *
-  talk motor * radio *
-  talk display * heater *
-  talk display * radio *
-  talk heater * radio *
-  """
-
-fn with_tool(scene: fn()) {
-  files = [
-    ("washer/update.txt", washer),
-    ("washer/motor.bin", "motor"),
-    ("washer/display.bin", "display"),
-    ("washer/heater.bin", "heater"),
-    ("washer/radio.bin", "123456789"),
-    ("scheme", "earlier"),
-  ]
-
-  scenarios.run(main, autostart: false, files: files.map(x => (x.0, x.1.bytes)), scene)
-}
-
-const long_reports = embed "../test/reports/"
-
-// A report of more than ten lines is kept in test/reports, and a shorter one in its test.
-fn long_report(name: Str) -> Text {
-  (_, bytes) = long_reports.first_where(file => file.0 == name) else panic("there's no {name}")
-  bytes.utf8() else panic("a report is text")
-}
-
-fn refusal(message: Str) -> CommandResult {
-  CommandResult { exit_code: 2, stderr: "fourboards: {message}\n" }
-}
-
 test "prints the safe order" with scenarios {
-  with_tool(() => {
+  with_folder(washer, () => {
     expect run_command("washer").stdout.starts_with("""
       Safe order
         1. radio 3.1 -> 4.0
@@ -72,7 +36,7 @@ fn expect_no_order(without: Str, reasons: Str) {
 }
 
 test "with no safe order, it says why and changes nothing" with scenarios {
-  with_tool(() => {
+  with_folder(washer, () => {
     expect_no_order(
       "talk motor 1.4 display 5.0",
       "  Even before the update, motor 1.4 can't talk to display 5.0.\n",
@@ -90,7 +54,7 @@ test "with no safe order, it says why and changes nothing" with scenarios {
 }
 
 test "bad input exits with 2" with scenarios {
-  with_tool(() => {
+  with_folder(washer, () => {
     expect run_command("dryer") == refusal("\"dryer/update.txt\": no such file or folder")
     write_file("washer/update.txt", "board motor")
     expect run_command("washer") == refusal(
@@ -100,7 +64,8 @@ test "bad input exits with 2" with scenarios {
 }
 
 test "saves the scheme" with scenarios {
-  with_tool(() => {
+  with_folder(washer, () => {
+    write_file("washer/radio.bin", "123456789")  // Its CRC-32 is the published check value.
     expect run_command("washer --out scheme").exit_code == 0
     saved =
       scheme.decode(read_file_bytes("scheme") else panic("it's there")) else panic("it's a scheme")
@@ -114,21 +79,18 @@ test "saves the scheme" with scenarios {
 }
 
 test "whatever fails, the file has the old scheme or the new one" with scenarios {
-  with_tool(() => {
-    write_file("washer/update.txt", radio_only)
-    check_all_or_nothing("washer --cuts 1 --out scheme")
-  })
+  with_folder(radio_only, () => { check_all_or_nothing("washer --cuts 1 --out scheme") })
 }
 
 test "an input isn't overwritten" with scenarios {
-  with_tool(() => {
+  with_folder(washer, () => {
     file = each("update.txt", "heater.bin")
     expect run_command("washer --out washer/{file}") == refusal("--out would overwrite {file}")
   })
 }
 
 test "an image that's empty, missing or outside the folder is refused" with scenarios {
-  with_tool(() => {
+  with_folder(washer, () => {
     write_file("washer/radio.bin", "")
     expect run_command("washer") == refusal("radio.bin is empty")
     write_file("washer/update.txt", washer.replace("motor.bin", "gone.bin"))
@@ -139,8 +101,7 @@ test "an image that's empty, missing or outside the folder is refused" with scen
 }
 
 test "boards that stay are passed over, and --each lists every cut" with scenarios {
-  with_tool(() => {
-    write_file("washer/update.txt", radio_only)
+  with_folder(radio_only, () => {
     result = run_command("washer --cuts 1 --each")
     lines = result.stdout.lines().map(line => line.words().list().join(" "))
     expect result.exit_code == 0
@@ -155,7 +116,7 @@ test "boards that stay are passed over, and --each lists every cut" with scenari
 }
 
 test "a failure to save the scheme exits with 3" with scenarios {
-  with_tool(() => {
+  with_folder(washer, () => {
     result = run_command("washer --cuts 1 --out gone/scheme")
     expect result.exit_code == 3 and result.stderr.contains("the scheme wasn't saved")
   })
@@ -183,7 +144,7 @@ fn write_heater(size: Size, slot_lines: Str) {
 
 test "an image that doesn't fit its slot is refused, with no report and nothing saved"
     with scenarios {
-  with_tool(() => {
+  with_folder(washer, () => {
     write_heater(3841, "slot heater 4096")
     expect run_command("washer --out scheme")
       == refusal("heater.bin needs 4097 bytes, but heater's slot has 4096")
@@ -192,7 +153,7 @@ test "an image that doesn't fit its slot is refused, with no report and nothing 
 }
 
 test "a slot that's large enough changes nothing in the report or the scheme" with scenarios {
-  with_tool(() => {
+  with_folder(washer, () => {
     write_heater(3840, "")
     unchecked = run_command("washer --cuts 1 --out unchecked")
     expect unchecked.exit_code == 0
@@ -203,15 +164,14 @@ test "a slot that's large enough changes nothing in the report or the scheme" wi
 }
 
 test "a slot line limits only its own board, which needn't be updated" with scenarios {
-  with_tool(() => {
-    write_file("washer/update.txt", "{radio_only}\nslot heater 4096")
+  with_folder("{radio_only}\nslot heater 4096", () => {
     write_file("washer/radio.bin", "r".repeat(3841))
     expect run_command("washer --cuts 1").exit_code == 0
   })
 }
 
 test "the first image that doesn't fit is named, even if there's no safe order" with scenarios {
-  with_tool(() => {
+  with_folder(washer, () => {
     deadlocked = washer.replace("talk motor 1.4 display 5.1", "")
     write_file("washer/update.txt", "slot heater 4096\nslot motor 8192\n{deadlocked}")
     write_file("washer/heater.bin", "h".repeat(3900))
@@ -221,94 +181,31 @@ test "the first image that doesn't fit is named, even if there's no safe order" 
 }
 
 test "an image that just fills its slot gets the whole report" with scenarios {
-  with_tool(() => {
+  with_folder("{heater_only}\nslot heater 4096", () => {
     write_file("washer/heater.bin", "h".repeat(3840))
-    write_file(
-      "washer/update.txt",
-      """
-        board motor 1.4
-        board display 5.0
-        board heater 1.0 -> 1.1 heater.bin
-        board radio 3.1
-        slot heater 4096
-        talk motor * display *
-        talk motor * heater *
-        talk motor * radio *
-        talk display * heater *
-        talk display * radio *
-        talk heater * radio *
-        """,
-    )
     stdout = long_report("full_slot.out")
     expect run_command("washer --cuts 1") == CommandResult { exit_code: 0, stdout }
   })
 }
 
-// Runs a scene beside a folder, u, that has this update.txt and fleet.txt.
-fn with_fleet(update: Str, machines: Str, scene: fn()) {
-  with_tool(() => {
-    write_file("u/update.txt", update)
-    write_file("u/fleet.txt", machines)
-    write_file("u/motor.bin", "m".repeat(300))
-    write_file("u/display.bin", "d".repeat(20))
-    write_file("u/heater.bin", "h".repeat(10))
-    write_file("u/radio.bin", "r".repeat(5))
-    scene()
-  })
-}
-
-const two_images = """
-  board motor 1.4 -> 2.0 motor.bin
-  board display 5.0
-  board heater 1.0 -> 1.1 heater.bin
-  board radio 3.1
-  talk motor * display *
-  talk motor * radio *
-  talk display * heater *
-  talk display * radio *
-  talk heater * radio *
-  talk motor 1.4 heater *
-  talk motor 2.0 heater 1.1
-  talk motor * heater 0.9
-  """
-
-const mixed_fleet = """
-  # count motor display heater radio
-  40 2.0 5.0 1.1 3.1
-  1200 1.4 5.0 1.0 3.1
-
-  300 1.4 5.2 1.1 3.1  # heater replaced
-  75 1.2 5.0 0.9 2.0
-  """
-
-const heater_only = """
-  board motor 1.4
-  board display 5.0
-  board heater 1.0 -> 1.1 heater.bin
-  board radio 3.1
-  talk motor * display *
-  talk motor * heater *
-  talk motor * radio *
-  talk display * heater *
-  talk display * radio *
-  talk heater * radio *
-  """
-
 test "a fleet gets a block for each combination, and a bundle in version order" with scenarios {
-  with_fleet(two_images, mixed_fleet, () => {
+  with_folder(two_images, mixed_fleet, () => {
     stdout = long_report("mixed_fleet.out")
-    expect run_command("u --fleet --cuts 1 --out bundle") == CommandResult { exit_code: 0, stdout }
+    expect run_command("washer --fleet --cuts 1 --out bundle")
+      == CommandResult { exit_code: 0, stdout }
 
     // Each scheme is the one that its update gets alone.
-    talks = two_images.lines()[4..].join("\n")
     var schemes = List<u8>()
     for boards in [
       "motor 1.2 -> 2.0 motor.bin,display 5.0,heater 0.9 -> 1.1 heater.bin,radio 2.0",
       "motor 1.4 -> 2.0 motor.bin,display 5.0,heater 1.0 -> 1.1 heater.bin,radio 3.1",
       "motor 1.4 -> 2.0 motor.bin,display 5.2,heater 1.1,radio 3.1",
     ] {
-      write_file("u/update.txt", "board {boards.replace(",", "\nboard ")}\n{talks}")
-      expect run_command("u --cuts 1 --out scheme").exit_code == 0
+      write_file(
+        "washer/update.txt",
+        "board {boards.replace(",", "\nboard ")}\n{motor_waits_for_heater}",
+      )
+      expect run_command("washer --cuts 1 --out scheme").exit_code == 0
       schemes.extend(read_file_bytes("scheme") else panic("it was saved"))
     }
 
@@ -341,10 +238,10 @@ test "if any combination has no safe order, all are reported and nothing is save
     2 2.0 5.0 1.0 3.1
     40 2.0 5.0 1.1 3.1
     """
-  with_fleet(update, machines, () => {
+  with_folder(update, machines, () => {
     stdout = long_report("stuck_fleet.out")
     stderr = "fourboards: some machines have no safe order, so nothing was changed\n"
-    expect run_command("u --fleet --cuts 1 --out scheme")
+    expect run_command("washer --fleet --cuts 1 --out scheme")
       == CommandResult { exit_code: 1, stdout, stderr }
     expect read_file("scheme") == "earlier"
   })
@@ -362,67 +259,70 @@ test "counts are added together, and ties go by version order" with scenarios {
     999999999 1.4 5.0 1.2 3.1
     999999999 1.4 5.0 1.2 3.1
     """
-  with_fleet(heater_only, machines, () => {
+  with_folder(heater_only, machines, () => {
     stdout = long_report("tied_fleet.out")
-    expect run_command("u --fleet") == CommandResult { exit_code: 0, stdout }
+    expect run_command("washer --fleet") == CommandResult { exit_code: 0, stdout }
   })
 }
 
 test "a fleet that's up to date gets an empty bundle, whatever update.txt starts on"
     with scenarios {
   update = heater_only.replace("talk motor * heater *", "talk motor * heater 1.1")
-  with_fleet(update, "1 1.4 5.0 1.1 3.1\n", () => {
+  with_folder(update, "1 1.4 5.0 1.1 3.1\n", () => {
     stdout = """
       1 on motor 1.4, display 5.0, heater 1.1, radio 3.1
         Up to date
       Machines: 0 to update, 1 up to date, 0 with no safe order
 
       """
-    expect run_command("u --fleet --cuts 1 --out bundle") == CommandResult { exit_code: 0, stdout }
+    expect run_command("washer --fleet --cuts 1 --out bundle")
+      == CommandResult { exit_code: 0, stdout }
     expect read_file_bytes("bundle") == bundle.encode([])
   })
 }
 
 test "a bad, empty or missing fleet.txt is bad input, but only with --fleet" with scenarios {
   machines = "# count motor display heater radio\n10 1.4 5.0 1.0 3.1\n0 1.4 5.1 1.0 3.1\n"
-  with_fleet(heater_only, machines, () => {
-    expect run_command("u --fleet")
-      == refusal("fleet.txt: line 3: 0 isn't a plain count from 1 to 999999999")
-    write_file("u/fleet.txt", "# nothing sold yet\n\n")
-    expect run_command("u --fleet") == refusal("fleet.txt: no machines are listed")
+  with_folder(heater_only, () => {
     expect run_command("washer --fleet") == refusal("\"washer/fleet.txt\": no such file or folder")
-    expect run_command("u --cuts 1 --out u/fleet.txt").exit_code == 0
+    write_file("washer/fleet.txt", machines)
+    expect run_command("washer --fleet")
+      == refusal("fleet.txt: line 3: 0 isn't a plain count from 1 to 999999999")
+    write_file("washer/fleet.txt", "# nothing sold yet\n\n")
+    expect run_command("washer --fleet") == refusal("fleet.txt: no machines are listed")
+    expect run_command("washer --cuts 1 --out washer/fleet.txt").exit_code == 0
   })
 }
 
 test "update.txt is checked before fleet.txt, even for an image that nobody needs" with scenarios {
-  with_fleet("{heater_only}\nslot heater 4096", each("10 1.4 5.0 1.1 3.1\n", "nonsense"), () => {
-    write_file("u/heater.bin", "h".repeat(3841))
-    expect run_command("u --fleet")
+  with_folder("{heater_only}\nslot heater 4096", each("10 1.4 5.0 1.1 3.1\n", "nonsense"), () => {
+    write_file("washer/heater.bin", "h".repeat(3841))
+    expect run_command("washer --fleet")
       == refusal("heater.bin needs 4097 bytes, but heater's slot has 4096")
   })
 }
 
 test "a fleet run refuses --each, and an --out that names an input" with scenarios {
-  with_fleet(heater_only, "10 1.4 5.0 1.0 3.1\n", () => {
-    result = run_command("u --fleet --each")
+  with_folder(heater_only, uniform_fleet, () => {
+    result = run_command("washer --fleet --each")
     expect result.exit_code == 2 and result.stdout == ""
     expect result.stderr.contains("--each can't be used with --fleet")
     for file in ["fleet.txt", "update.txt", "heater.bin"] {
-      expect run_command("u --fleet --out u/./{file}") == refusal("--out would overwrite {file}")
+      expect run_command("washer --fleet --out washer/./{file}")
+        == refusal("--out would overwrite {file}")
     }
   })
 }
 
 test "whatever fails, the file has the old bundle or the new one" with scenarios {
-  with_fleet(heater_only, "10 1.4 5.0 1.0 3.1\n", () => {
-    check_all_or_nothing("u --fleet --cuts 1 --out scheme")
+  with_folder(heater_only, uniform_fleet, () => {
+    check_all_or_nothing("washer --fleet --cuts 1 --out scheme")
   })
 }
 
 test "a failure to save the bundle exits with 3" with scenarios {
-  with_fleet(heater_only, "10 1.4 5.0 1.0 3.1\n", () => {
-    result = run_command("u --fleet --cuts 1 --out gone/bundle")
+  with_folder(heater_only, uniform_fleet, () => {
+    result = run_command("washer --fleet --cuts 1 --out gone/bundle")
     expect result.exit_code == 3 and result.stderr.contains("the bundle wasn't saved")
   })
 }
@@ -455,19 +355,6 @@ test "an unsafe run doesn't cut a fleet's report short, and exits with 4 before 
   })
 }
 
-const four_images = """
-  board motor 1.4 -> 2.0 motor.bin
-  board display 5.0 -> 5.1 display.bin
-  board heater 1.0 -> 1.1 heater.bin
-  board radio 3.1 -> 4.0 radio.bin
-  talk motor * display *
-  talk motor * heater *
-  talk motor * radio *
-  talk display * heater *
-  talk display * radio *
-  talk heater * radio *
-  """
-
 // The boards of the scheme that was saved in a file, in switching order.
 fn saved_order(file: Str) -> List<Board>? {
   saved = try scheme.decode(try read_file_bytes(file))
@@ -475,9 +362,9 @@ fn saved_order(file: Str) -> List<Board>? {
 }
 
 test "the board that a last line names is shown, rehearsed and saved last" with scenarios {
-  with_fleet("{four_images}\nlast display", "", () => {
+  with_folder("{four_images}\nlast display", () => {
     stdout = long_report("last_display.out")
-    expect run_command("u --cuts 1 --out scheme") == CommandResult { exit_code: 0, stdout }
+    expect run_command("washer --cuts 1 --out scheme") == CommandResult { exit_code: 0, stdout }
     expect saved_order("scheme") == [:motor, :heater, :radio, :display]
   })
 }
@@ -498,18 +385,18 @@ test "the last board goes after one that stays, and the others still wait for ea
     talk display 5.0 heater *
     talk display 5.1 heater 1.1
     """
-  with_fleet(update, "", () => {
+  with_folder(update, () => {
     stdout = long_report("last_motor.out")
-    expect run_command("u --cuts 1 --out scheme") == CommandResult { exit_code: 0, stdout }
+    expect run_command("washer --cuts 1 --out scheme") == CommandResult { exit_code: 0, stdout }
     expect saved_order("scheme") == [:heater, :display, :radio, :motor]
   })
 }
 
 test "a last line for a board that gets no image changes nothing" with scenarios {
-  with_fleet(heater_only, "", () => {
-    plain = run_command("u --cuts 1 --out plain")
-    write_file("u/update.txt", "{heater_only}\nlast {each("motor", "display", "radio")}")
-    expect run_command("u --cuts 1 --out scheme") == plain
+  with_folder(heater_only, () => {
+    plain = run_command("washer --cuts 1 --out plain")
+    write_file("washer/update.txt", "{heater_only}\nlast {each("motor", "display", "radio")}")
+    expect run_command("washer --cuts 1 --out scheme") == plain
     expect read_file_bytes("scheme") == read_file_bytes("plain")
     expect saved_order("scheme") == [:motor, :display, :heater, :radio]
     expect plain.stdout.contains("Of 143 runs in all, 50 ended on the new images, 93 on the old")
@@ -518,7 +405,7 @@ test "a last line for a board that gets no image changes nothing" with scenarios
 
 test "a last line doesn't change why there's no safe order" with scenarios {
   deadlock = "talk motor 1.4 heater 1.0\ntalk motor 2.0 heater 1.1"
-  with_fleet("last display\n{four_images.replace("talk motor * heater *", deadlock)}", "", () => {
+  with_folder("last display\n{four_images.replace("talk motor * heater *", deadlock)}", () => {
     stdout = """
       No safe order
         motor 2.0 can't talk to heater 1.0, so heater has to go before motor.
@@ -526,20 +413,20 @@ test "a last line doesn't change why there's no safe order" with scenarios {
 
       """
     stderr = "fourboards: no safe order exists, so nothing was changed\n"
-    expect run_command("u --cuts 1") == CommandResult { exit_code: 1, stdout, stderr }
+    expect run_command("washer --cuts 1") == CommandResult { exit_code: 1, stdout, stderr }
   })
 }
 
 test "a bad or second last line is bad input" with scenarios {
-  with_fleet(heater_only, "10 1.4 5.0 1.0 3.1\n", () => {
+  with_folder(heater_only, uniform_fleet, () => {
     for (update, message) in [
       ("last heater\n{heater_only}\nlast heater", "line 12: there are two last lines"),
       ("\n\n\n\nlast drum\n{heater_only}", "line 5: drum isn't motor, display, heater or radio"),
       ("\n\n\n\n\nlast heater radio\n{heater_only}", "line 6: expected last NAME"),
     ] {
-      write_file("u/update.txt", update)
-      expect run_command("u --cuts 1") == refusal("update.txt: {message}")
-      expect run_command("u --cuts 1 --fleet") == refusal("update.txt: {message}")
+      write_file("washer/update.txt", update)
+      expect run_command("washer --cuts 1") == refusal("update.txt: {message}")
+      expect run_command("washer --cuts 1 --fleet") == refusal("update.txt: {message}")
     }
   })
 }
@@ -571,9 +458,10 @@ test "a last line applies to each of a fleet's combinations by itself" with scen
     75 1.4 4.0 1.1 2.0
     40 2.0 5.1 1.1 3.1
     """
-  with_fleet(update, machines, () => {
+  with_folder(update, machines, () => {
     stdout = long_report("last_in_fleet.out")
-    expect run_command("u --fleet --cuts 1 --out bundle") == CommandResult { exit_code: 0, stdout }
+    expect run_command("washer --fleet --cuts 1 --out bundle")
+      == CommandResult { exit_code: 0, stdout }
     expect saved_orders("bundle") == [
       [:motor, :heater, :radio, :display],
       [:heater, :motor, :radio, :display],
@@ -583,7 +471,7 @@ test "a last line applies to each of a fleet's combinations by itself" with scen
 }
 
 test "a board that can't go last keeps its safe place, with a warning" with scenarios {
-  with_tool(() => {
+  with_folder(washer, () => {
     plain = run_command("washer --cuts 1 --out plain")
     write_file("washer/update.txt", "last display\n{washer}")
     stderr = "fourboards: warning: display doesn't switch last on "
@@ -595,8 +483,8 @@ test "a board that can't go last keeps its safe place, with a warning" with scen
 }
 
 test "in a fleet, only a combination in which it can't go last gets the warning" with scenarios {
-  with_fleet("{two_images}\nlast heater", mixed_fleet, () => {
-    result = run_command("u --fleet --cuts 1 --out bundle")
+  with_folder("{two_images}\nlast heater", mixed_fleet, () => {
+    result = run_command("washer --fleet --cuts 1 --out bundle")
     expect result.exit_code == 0
     expect result.stderr
       == "fourboards: warning: heater doesn't switch last on "
@@ -608,15 +496,15 @@ test "in a fleet, only a combination in which it can't go last gets the warning"
     ]
 
     // Nor does one that has no safe order.
-    write_file("u/fleet.txt", "7 1.2 5.0 1.0 3.1")
-    expect run_command("u --fleet --cuts 1").stderr
+    write_file("washer/fleet.txt", "7 1.2 5.0 1.0 3.1")
+    expect run_command("washer --fleet --cuts 1").stderr
       == "fourboards: some machines have no safe order, so nothing was changed\n"
   })
 }
 
 test "a comment that ends with a lone CR doesn't hide the machines after it" with scenarios {
-  with_tool(() => {
-    write_file("washer/fleet.txt", "1200 1.4 5.0 1.0 3.1 # a\r7 2.0 5.0 1.0 3.1\r")
+  with_folder(washer, "1200 1.4 5.0 1.0 3.1 # a\r7 2.0 5.0 1.0 3.1\r", () => {
+    write_file("washer/motor.bin", "motor")  // The counts of runs are for one page.
     stdout = """
       1,200 on motor 1.4, display 5.0, heater 1.0, radio 3.1
         Safe order: radio, display, motor, heater
@@ -635,22 +523,22 @@ test "a comment that ends with a lone CR doesn't hide the machines after it" wit
 }
 
 test "a comment that ends with a lone CR doesn't hide a slot line" with scenarios {
-  with_fleet("{heater_only}\n# size\rslot heater 4096\n", "", () => {
-    write_file("u/heater.bin", "h".repeat(3841))
-    expect run_command("u --cuts 1")
+  with_folder("{heater_only}\n# size\rslot heater 4096\n", () => {
+    write_file("washer/heater.bin", "h".repeat(3841))
+    expect run_command("washer --cuts 1")
       == refusal("heater.bin needs 4097 bytes, but heater's slot has 4096")
   })
 }
 
 test "line endings may be mixed, and each counts as one line" with scenarios {
-  with_tool(() => {
-    write_file("washer/fleet.txt", "1 1.4 5.0 1.0 3.1\r\r\n# a\n\r0 1.4 5.0 1.0 3.1\n")
+  with_folder(washer, "1 1.4 5.0 1.0 3.1\r\r\n# a\n\r0 1.4 5.0 1.0 3.1\n", () => {
     expect run_command("washer --fleet --cuts 1")
       == refusal("fleet.txt: line 5: 0 isn't a plain count from 1 to 999999999")
 
     machines = "# counts\r1000 1.4 5.0 1.0 3.1\r\n40 2.0 5.1 1.1 4.0\n\r200 1.4 5.0 1.0 3.1"
     write_file("washer/fleet.txt", machines)
     write_file("washer/update.txt", washer.replace("\n", "\r"))
+    write_file("washer/motor.bin", "motor")  // The counts of runs are for one page.
     stdout = """
       1,200 on motor 1.4, display 5.0, heater 1.0, radio 3.1
         Safe order: radio, display, motor, heater
@@ -666,24 +554,24 @@ test "line endings may be mixed, and each counts as one line" with scenarios {
 
 test "two boards can't have the same image file, even if no listed machine needs it"
     with scenarios {
-  with_fleet(washer.replace("heater.bin", "motor.bin"), "40 2.0 5.1 1.1 4.0\n", () => {
-    expect run_command("u --cuts 1 --out scheme")
+  with_folder(washer.replace("heater.bin", "motor.bin"), "40 2.0 5.1 1.1 4.0\n", () => {
+    expect run_command("washer --cuts 1 --out scheme")
       == refusal("motor and heater have the same image file")
 
     write_file(
-      "u/update.txt",
+      "washer/update.txt",
       washer.replace("heater.bin", "display.bin").replace("radio.bin", "motor.bin"),
     )
-    expect run_command("u --fleet --cuts 1 --out scheme")
+    expect run_command("washer --fleet --cuts 1 --out scheme")
       == refusal("motor and radio have the same image file")
     expect read_file("scheme") == "earlier"
   })
 }
 
 test "separate image files may have equal bytes" with scenarios {
-  with_tool(() => {
+  with_folder(washer, "3 1.4 5.0 1.0 3.1\n", () => {
+    write_file("washer/motor.bin", "motor")
     write_file("washer/heater.bin", "motor")
-    write_file("washer/fleet.txt", "3 1.4 5.0 1.0 3.1\n")
     stdout = """
       3 on motor 1.4, display 5.0, heater 1.0, radio 3.1
         Safe order: radio, display, motor, heater
@@ -708,13 +596,13 @@ fn name_of(file: FileNumber, route: Route) -> Text {
 // Makes four files with equal bytes, and both kinds of link to each.
 fn make_linked_files() {
   for file in 0..4 {
-    io.save("u/image{file}.bin", "image")
+    io.save("washer/image{file}.bin", "image")
     file_details.make_symlink_below(
-      io.Folder.open_to_edit("u"),
+      io.Folder.open_to_edit("washer"),
       "image{file}.symlink",
       "image{file}.bin",
     )
-    file_details.make_hard_link("u/image{file}.bin", "u/image{file}.hard_link")
+    file_details.make_hard_link("washer/image{file}.bin", "washer/image{file}.hard_link")
   }
 }
 
@@ -728,7 +616,7 @@ test "the first two boards that reach one file are named, however they reach it"
   is_fleet: Bool,
 ) with scenarios {
   if images.all(image => image is none) { return }
-  var update = heater_only.lines()[4..].join("\n"), pairs = List<Text>()
+  var update = copy all_can_talk, pairs = List<Text>()
   for at, board in Board.all {
     new = if images[at] is some((file, route)) { " -> 2.0 {name_of(file, route)}" } else { "" }
     update = "board {board} 1.0{new}\n{update}"
@@ -739,9 +627,9 @@ test "the first two boards that reach one file are named, however they reach it"
     }
   }
 
-  files = [("u/update.txt", update.bytes), ("u/fleet.txt", "1 1.0 1.0 1.0 1.0".bytes)]
+  files = [("washer/update.txt", update.bytes), ("washer/fleet.txt", "1 1.0 1.0 1.0 1.0".bytes)]
   scenarios.run(main_with_links, autostart: false, files: files, () => {
-    result = run_command("u --cuts 1 --out saved{if is_fleet { " --fleet" } else { "" }}")
+    result = run_command("washer --cuts 1 --out saved{if is_fleet { " --fleet" } else { "" }}")
     if pairs.first() is some(pair) {
       expect result == refusal("{pair} have the same image file")
     } else {
@@ -754,21 +642,24 @@ test "the first two boards that reach one file are named, however they reach it"
 
 test "every image is checked by itself before any two are compared" with scenarios {
   update = washer.replace("display.bin", "motor.bin")
-  with_fleet("{update}slot display 4096", "", () => {
-    write_file("u/radio.bin", "")
-    expect run_command("u") == refusal("radio.bin is empty")
-    write_file("u/motor.bin", "m".repeat(3841))
-    expect run_command("u") == refusal("motor.bin needs 4097 bytes, but display's slot has 4096")
+  with_folder("{update}slot display 4096", () => {
+    write_file("washer/radio.bin", "")
+    expect run_command("washer") == refusal("radio.bin is empty")
+    write_file("washer/motor.bin", "m".repeat(3841))
+    expect run_command("washer")
+      == refusal("motor.bin needs 4097 bytes, but display's slot has 4096")
   })
 }
 
 test "--each says that a board's second trial boot is trying it" with scenarios {
-  with_fleet(heater_only, "", () => {
+  with_folder(washer, () => {
     lines = run_command("washer --each --cuts 1").stdout
       .lines()
       .map(line => line.words().list().join(" "))
     expect lines.has("10 trying radio 1.4 5.0 1.0 3.1 retreats all old - in radio's trial boot")
+
+    write_file("washer/update.txt", heater_only)
     stdout = long_report("heater_each.out")
-    expect run_command("u --each --cuts 1") == CommandResult { exit_code: 0, stdout }
+    expect run_command("washer --each --cuts 1") == CommandResult { exit_code: 0, stdout }
   })
 }
