@@ -663,3 +663,93 @@ test "--each says that a board's second trial boot is trying it" with scenarios 
     expect run_command("washer --each --cuts 1") == CommandResult { exit_code: 0, stdout }
   })
 }
+
+test "a ring of all four boards is named in full" with scenarios {
+  ring = """
+    talk motor 1.4 display *
+    talk motor 2.0 display 5.1
+    talk display 5.0 heater *
+    talk display 5.1 heater 1.1
+    talk heater 1.0 radio *
+    talk heater 1.1 radio 4.0
+    talk radio 3.1 motor *
+    talk radio 4.0 motor 2.0
+    talk motor * heater *
+    talk display * radio *
+    """
+  with_folder(four_images.replace(all_can_talk, ring), () => {
+    stdout = """
+      No safe order
+        motor 2.0 can't talk to display 5.0, so display has to go before motor.
+        display 5.1 can't talk to heater 1.0, so heater has to go before display.
+        heater 1.1 can't talk to radio 3.1, so radio has to go before heater.
+        radio 4.0 can't talk to motor 1.4, so motor has to go before radio.
+
+      """
+    stderr = "fourboards: no safe order exists, so nothing was changed\n"
+    expect run_command("washer --out scheme") == CommandResult { exit_code: 1, stdout, stderr }
+    expect read_file("scheme") == "earlier"
+  })
+}
+
+test "a talk line for 1.1 doesn't cover 1.1.2" with scenarios {
+  with_folder(washer.replace("-> 1.1 ", "-> 1.1.2 "), () => {
+    stdout = "No safe order\n  After the update, motor 2.0 can't talk to heater 1.1.2.\n"
+    stderr = "fourboards: no safe order exists, so nothing was changed\n"
+    expect run_command("washer") == CommandResult { exit_code: 1, stdout, stderr }
+  })
+}
+
+const heater_warning = "fourboards: warning: heater doesn't switch last on "
+  + "motor 1.4, display 5.0, heater 1.0, radio 3.1, since motor 2.0 can't talk to heater 1.0\n"
+
+test "neither a warning nor a failure to save changes the report" with scenarios {
+  update = "slot motor 4294967296\nslot radio 4096  # gets no new image\n{two_images}"
+  with_folder(update, () => {
+    write_file("washer/motor.bin", "m".repeat(10))
+    write_file("washer/heater.bin", "h".repeat(3841))
+    stdout = long_report("two_images.out")
+    unsaved = run_command("washer --cuts 1 -o gone/scheme")
+    expect unsaved.exit_code == 3 and unsaved.stdout == stdout
+    expect unsaved.stderr.contains("the scheme wasn't saved")
+
+    write_file("washer/update.txt", "{update}\nlast heater")
+    expect run_command("washer --cuts 1 --out scheme")
+      == CommandResult { exit_code: 0, stdout, stderr: heater_warning }
+  })
+}
+
+test "neither a warning nor a failure to save changes a fleet's report" with scenarios {
+  with_folder(two_images, "40 2.0 5.0 1.1 3.1\n1200 1.4 5.0 1.0 3.1\n", () => {
+    stdout = """
+      1,200 on motor 1.4, display 5.0, heater 1.0, radio 3.1
+        Safe order: heater, motor
+        Of 267 runs in all, 67 ended on the new images, 200 on the old, and 0 were unsafe.
+      40 on motor 2.0, display 5.0, heater 1.1, radio 3.1
+        Up to date
+      Machines: 1,200 to update, 40 up to date, 0 with no safe order
+
+      """
+    unsaved = run_command("washer --fleet --cuts 1 --out gone/bundle")
+    expect unsaved.exit_code == 3 and unsaved.stdout == stdout
+    expect unsaved.stderr.contains("the bundle wasn't saved")
+
+    write_file("washer/update.txt", "{two_images}\nlast heater")
+    expect run_command("washer --fleet --cuts 1 --out bundle")
+      == CommandResult { exit_code: 0, stdout, stderr: heater_warning }
+  })
+}
+
+test "the images are checked before --out" with scenarios {
+  with_folder(washer.replace("display.bin", "motor.bin"), () => {
+    write_file("washer/radio.bin", "")
+    expect run_command("washer --out washer/update.txt") == refusal("radio.bin is empty")
+  })
+}
+
+test "--out is checked before fleet.txt is read" with scenarios {
+  with_folder(two_images, "nonsense\n", () => {
+    expect run_command("washer --fleet --out washer/fleet.txt")
+      == refusal("--out would overwrite fleet.txt")
+  })
+}
