@@ -238,8 +238,7 @@ fn run(options: Options) {
   }
 
   change = Change { running: update.running, target: update.target() }
-  order = planner.find_order(change, update.table, update.last_board) else {
-    obstacle = planner.find_obstacle(change, update.table) else panic("something is in the way")
+  order = planner.choose_order(change, update.table, update.last_board) catch obstacle {
     print("No safe order\n{report.obstacle_text(obstacle, change)}")
     fail Stop { exit_code: 1, message: "no safe order exists, so nothing was changed" }
   }

@@ -68,6 +68,13 @@ pub spec fn is_preferred(order: Order, change: Change, table: Table, last_board:
   }
 }
 
+// Returns the order that `find_order` does, or fails with the reason why there's none.
+pub fn choose_order(change: Change, table: Table, last_board: Board?) -> Order fails Obstacle {
+  if find_order(change, table, last_board) is some(order) { return order }
+  obstacle = find_obstacle(change, table) else panic("something is in the way")
+  fail obstacle
+}
+
 // Returns the first safe order that ends on `last_board`. If that board gets no new image, or no
 // safe order ends on it, it's just the first safe order.
 pub fn find_order(change: Change, table: Table, last_board: Board? = none) -> Order? {

@@ -85,12 +85,10 @@ fn plan_one(
   }
 
   change = Change { running, target }
-  verdict: Verdict = match planner.find_order(change, table, last_board) {
-    none =>
-      :no_safe_order(planner.find_obstacle(change, table) else panic("something is in the way"))
-    some(_) if target == running => :up_to_date
-    some(order) => :update(planner.make_scheme(order, running, needed))
+  order = planner.choose_order(change, table, last_board) catch obstacle {
+    return Plan { machines, change, verdict: :no_safe_order(obstacle) }
   }
 
-  Plan { machines, change, verdict }
+  if target == running { return Plan { machines, change, verdict: :up_to_date } }
+  Plan { machines, change, verdict: :update(planner.make_scheme(order, running, needed)) }
 }
