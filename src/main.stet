@@ -9,35 +9,19 @@ import system
 import ./boards { Board, board_count }
 import ./bootloader
 import ./bundle
+import ./command { CutsInARow, Options, Stop }
 import ./compatibility { Table }
 import ./fleet { Fleet }
 import ./image { Image }
 import ./manifest { Manifest, SlotSize }
+import ./output
 import ./planner { Change }
-import ./rehearsal { Scenario, Tally }
+import ./rehearsal { Tally }
 import ./release { Plan }
 import ./report
-import ./scheme { Scheme }
 
 const manifest_name = "update.txt"
 const fleet_name = "fleet.txt"
-
-// Plans and rehearses a firmware update of a washing machine's four boards.
-data Options {
-  folder: cli.File,      // holds update.txt and the new images
-  out: cli.File?,        // save the scheme, or a fleet's bundle, in this file
-  cuts: CutsInARow = 2,  // rehearse up to N power cuts in a row
-  each: Bool,            // list each interruption on a line of its own
-  fleet: Bool,           // plan for each combination in the folder's fleet.txt
-} where not (fleet and each), "--each can't be used with --fleet"
-
-// Each one multiplies the work by about 20, so more than this would take days.
-type CutsInARow = Int where 1 <= it <= 6
-
-Options is cli.Cli { folder as "FOLDER", out as "-o --out FILE" }
-
-// A run that ends with an exit code other than 0.
-type Stop { exit_code: u8, message: Text }
 
 fn bad_input(message: Str) -> Stop { Stop { exit_code: 2, message } }
 
@@ -138,17 +122,6 @@ fn refuse_to_overwrite_input(out: Path, folder: Path, update: Manifest, text_fil
   }
 }
 
-fn print(text: Str) {
-  io.write_stdout(text) catch e { fail Stop { exit_code: 3, message: "output was lost: {e}" } }
-}
-
-// `change` has a safe order. The report keeps its form, so this goes to standard error.
-fn warn_if_not_last(change: Change, update: Manifest) {
-  board = update.last_board else return
-  warning = report.not_last_text(board, change, update.table) else return
-  io.print_error("fourboards: warning: {warning}")
-}
-
 spec fn were_read(change: Change, table: Table) -> Bool {
   last manifest.parse returned update
     and identical(table, update.table)
@@ -190,12 +163,12 @@ fn run(options: Options) {
   claim report.order_text.calls.size <= 1 and rehearsal.rehearse.calls.size <= 1
   claim before rehearsal.rehearse(planned, _, change, _, _) {
     last report.order_text(shown, change) returned text
-      and print(text) returned _
+      and output.print(text) returned _
       and planner.carries_out(planned, shown, change)
   }
 
   claim before rehearsal.rehearse(planned, _, _, _, _) {
-    last report.scheme_text(planned) returned text and print(text) returned _
+    last report.scheme_text(planned) returned text and output.print(text) returned _
   }
 
   // The search and the rehearsal both go by the versions and the table that were read.
@@ -209,14 +182,14 @@ fn run(options: Options) {
     last read_images returned images and fit_stated_slots(images.contents)
   }
 
-  claim before print(_) { planner.find_order called }
+  claim before output.print(_) { planner.find_order called }
   claim before rehearsal.rehearse(_, contents, _, _, _) { fit_stated_slots(contents) }
 
   // It exits with 1 only if there's no safe order, and with 0 only after a rehearsal that went
   // well.
   claim if fails Stop { exit_code: 1, .. } { planner.find_order returned none }
   claim after planner.find_order(_, _, _) returned none {
-    print failed _ or fails Stop { exit_code: 1, .. }
+    output.print failed _ or fails Stop { exit_code: 1, .. }
   }
 
   claim never fails Stop { exit_code: 0, .. }
@@ -226,8 +199,13 @@ fn run(options: Options) {
 
   claim never uses files except [files.read, io.is_same_file, io.save]
 
+  // It exits with 4 exactly if a run was unsafe, unless the report was lost.
+  claim if fails Stop { exit_code: 4, .. } {
+    last rehearsal.rehearse returned scenarios and not rehearsal.went_well(scenarios)
+  }
+
   claim after rehearsal.rehearse(_, _, _, _, _) returned scenarios {
-    rehearsal.went_well(scenarios) or print failed _ or fails Stop { exit_code: 4, .. }
+    rehearsal.went_well(scenarios) or output.print failed _ or fails Stop { exit_code: 4, .. }
   }
 
   folder = options.folder.path()
@@ -239,32 +217,19 @@ fn run(options: Options) {
 
   change = Change { running: update.running, target: update.target() }
   order = planner.choose_order(change, update.table, update.last_board) catch obstacle {
-    print("No safe order\n{report.obstacle_text(obstacle, change)}")
+    output.print("No safe order\n{report.obstacle_text(obstacle, change)}")
     fail Stop { exit_code: 1, message: "no safe order exists, so nothing was changed" }
   }
 
-  print(report.order_text(order, change))
+  output.print(report.order_text(order, change))
   scheme = planner.make_scheme(order, change.running, images.described)
-  print(report.scheme_text(scheme))
+  output.print(report.scheme_text(scheme))
 
   scenarios = rehearsal.rehearse(scheme, images.contents, change, update.table, options.cuts)
-  print(report.rehearsal_text(scenarios, scheme, options.each))
-  warn_if_not_last(change, update)
-  save_if_safe(scheme, scenarios, options.out?.path())
-}
-
-fn save_if_safe(scheme: Scheme, scenarios: [Scenario], out: Path?) {
-  claim (fails Stop { exit_code: 4, .. }) == not rehearsal.went_well(scenarios)
-
-  if rehearsal.tally(scenarios).unsafe != 0 {
-    fail Stop { exit_code: 4, message: "the rehearsal went wrong, so nothing was changed" }
-  }
-
-  if out is some(path) {
-    io.save(path, scheme.encode()) catch e {
-      fail Stop { exit_code: 3, message: "the scheme wasn't saved: {e}" }
-    }
-  }
+  output.print(report.rehearsal_text(scenarios, scheme, options.each))
+  output.warn_if_not_last(change, update)
+  runs = rehearsal.tally(scenarios)
+  output.save_if_safe("scheme", scheme.encode(), options.out?.path(), runs, is_any_stuck: false)
 }
 
 // If the plan has a scheme, that went well on a machine that was offered this bundle.
@@ -305,7 +270,7 @@ fn run_fleet(options: Options) {
   // printed.
   claim before rehearsal.rehearse(planned, _, change, _, _, _) {
     last report.plan_text(shown) returned text
-      and last print(text) returned _
+      and last output.print(text) returned _
       and shown.change == change
       and shown.verdict == :update(planned)
   }
@@ -324,11 +289,12 @@ fn run_fleet(options: Options) {
     last read_images returned images and fit_stated_slots(images.contents)
   }
 
-  claim before print(_) { release.plan_all called }
+  claim before output.print(_) { release.plan_all called }
   claim before rehearsal.rehearse(_, contents, _, _, _, _) { fit_stated_slots(contents) }
 
   // It exits with 4 if any run was unsafe, and with 1 only if some machines have no safe order.
-  claim print failed _ or (fails Stop { exit_code: 4, .. }) == not every_rehearsal_went_well()
+  claim output.print failed _
+    or (fails Stop { exit_code: 4, .. }) == not every_rehearsal_went_well()
   claim if fails Stop { exit_code: 1, .. } {
     last release.plan_all returned plans and any plan in plans { plan.verdict is :no_safe_order(_) }
   }
@@ -351,9 +317,9 @@ fn run_fleet(options: Options) {
   plans = release.plan_all(read_fleet(folder), images.described, update.table, update.last_board)
   offered = bundle.encode(plans.filter_map(plan => plan.scheme()))
   runs = rehearse_fleet(plans, offered, images.contents, update.table, options.cuts)
-  print(report.machines_text(plans))
+  output.print(report.machines_text(plans))
   warn_where_not_last(plans, update)
-  save_bundle_if_safe(offered, plans, runs, options.out?.path())
+  output.save_if_safe("bundle", offered, options.out?.path(), runs, is_any_stuck(plans))
 }
 
 // Prints each plan's block as soon as it's rehearsed, and returns the runs of them all.
@@ -369,7 +335,7 @@ fn rehearse_fleet(
   }
 
   claim if succeeds { (result.unsafe == 0) == every_rehearsal_went_well() }
-  claim if fails { print failed _ and fails Stop { exit_code: 3, .. } }
+  claim if fails { output.print failed _ and fails Stop { exit_code: 3, .. } }
 
   // The sort is stable, so ties stay in version order.
   by_count = plans.sorted_by(plan => -plan.machines)
@@ -379,10 +345,10 @@ fn rehearse_fleet(
       every earlier in by_count[..at] { was_rehearsed(earlier, offered) }
     }
 
-    print(report.plan_text(plan))
+    output.print(report.plan_text(plan))
     planned = plan.scheme() else continue
     runs = rehearsal.tally(rehearsal.rehearse(planned, contents, plan.change, table, cuts, offered))
-    print("  {report.runs_text(runs)}")
+    output.print("  {report.runs_text(runs)}")
     total.merge(runs)
   }
 
@@ -391,27 +357,11 @@ fn rehearse_fleet(
 
 fn warn_where_not_last(plans: [Plan], update: Manifest) {
   for plan in plans {
-    if plan.verdict is :update(_) { warn_if_not_last(plan.change, update) }
+    if plan.verdict is :update(_) { output.warn_if_not_last(plan.change, update) }
   }
 }
 
-fn save_bundle_if_safe(offered: [u8], plans: [Plan], runs: Tally, out: Path?) {
-  claim (fails Stop { exit_code: 4, .. }) == (runs.unsafe != 0)
-
-  if runs.unsafe != 0 {
-    fail Stop { exit_code: 4, message: "the rehearsal went wrong, so nothing was changed" }
-  }
-
-  if plans.any(plan => plan.verdict is :no_safe_order(_)) {
-    fail Stop { exit_code: 1, message: "some machines have no safe order, so nothing was changed" }
-  }
-
-  if out is some(path) {
-    io.save(path, offered) catch e {
-      fail Stop { exit_code: 3, message: "the bundle wasn't saved: {e}" }
-    }
-  }
-}
+fn is_any_stuck(plans: [Plan]) -> Bool { plans.any(plan => plan.verdict is :no_safe_order(_)) }
 
 pub fn main() -> u8 {
   claim every run(_) failed stop { result == stop.exit_code }
