@@ -6,133 +6,23 @@
 import cli
 import io
 import system
-import ./boards { Board, board_count }
-import ./bootloader
+import ./boards { board_count }
 import ./bundle
 import ./command { CutsInARow, Options, Stop }
 import ./compatibility { Table }
-import ./fleet { Fleet }
-import ./image { Image }
-import ./manifest { Manifest, SlotSize }
+import ./fleet
+import ./input
+import ./manifest { Manifest }
 import ./output
 import ./planner { Change }
 import ./rehearsal { Tally }
 import ./release { Plan }
 import ./report
 
-const manifest_name = "update.txt"
-const fleet_name = "fleet.txt"
-
-fn bad_input(message: Str) -> Stop { Stop { exit_code: 2, message } }
-
-fn read_manifest(folder: Path) -> Manifest {
-  text = io.read_text("{folder}/{manifest_name}") catch e { fail bad_input("{e}") }
-  manifest.parse(text) catch e { fail bad_input("{manifest_name}: {e.message}") }
-}
-
-fn read_fleet(folder: Path) -> Fleet {
-  bytes = io.read("{folder}/{fleet_name}") catch e { fail bad_input("{e}") }
-  fleet.parse(bytes) catch e { fail bad_input("{fleet_name}: {e.message}") }
-}
-
-// The new images, in the order of `Board.all`. A board that has none has no contents.
-type Images {
-  described: [Image?; board_count] = [none; board_count],
-  contents: [List<u8>; board_count] = [[], [], [], []],
-}
-
-fn image_path(folder: Path, file: Str) -> Path {
-  folder.inside(file) else fail bad_input("{manifest_name}: {file} isn't a name inside the folder")
-}
-
-fn refuse_if_too_large(file: Str, image_size: Int, board: Board, stated: SlotSize?) {
-  claim fails == (stated is some(slot_size) and image_size + 256 > slot_size)
-
-  slot_size = stated else return
-  needed = i128(image_size) + bootloader.image_start  // A sparse file can have any size.
-  if needed > slot_size {
-    fail bad_input("{file} needs {needed} bytes, but {board}'s slot has {slot_size}")
-  }
-}
-
-fn read_image(path: Path, file: Str, board: Board, stated: SlotSize?) -> List<u8> {
-  // The first check spares reading a huge file. The second goes by the bytes that would be staged.
-  if stated is not none and io.stat(path) is some(found) and found.kind is :file {
-    refuse_if_too_large(file, found.size, board, stated)
-  }
-
-  contents = io.read(path, max_bytes: image.max_size)
-  refuse_if_too_large(file, contents.size, board, stated)
-  contents
-}
-
-fn read_images(folder: Path, update: Manifest) -> Images {
-  claim if succeeds {
-    every at, new in update.new { result.described[at]?.version == new?.version }
-  }
-
-  claim if succeeds {
-    every at, stated in update.slot_sizes {
-      if stated is some(slot_size) { result.contents[at].size + 256 <= slot_size }
-    }
-  }
-
-  var images = Images {}
-  for at, listed in update.new {
-    new = listed else continue
-    path = image_path(folder, new.file)
-    images.contents[at] = read_image(
-      path,
-      new.file,
-      Board.all[at],
-      update.slot_sizes[at],
-    ) catch io.Error(e) {
-      fail bad_input("{e}")
-    }
-
-    described =
-      Image.describe(new.version, images.contents[at]) else fail bad_input("{new.file} is empty")
-    images.described[at] = described
-  }
-
-  refuse_shared_image(folder, update)
-  images
-}
-
-fn refuse_shared_image(folder: Path, update: Manifest) {
-  for at, listed in update.new {
-    first = listed else continue
-    for later in at + 1..board_count {
-      second = update.new[later] else continue
-      if leads_to(image_path(folder, first.file), folder, second.file) {
-        fail bad_input("{Board.all[at]} and {Board.all[later]} have the same image file")
-      }
-    }
-  }
-}
-
-// Whether a path is this file in the folder, by its own name or through a link.
-fn leads_to(path: Path, folder: Path, file: Str) -> Bool {
-  io.is_same_file(path, image_path(folder, file)) catch io.Error(e) { fail bad_input("{e}") }
-}
-
-fn refuse_to_overwrite_input(out: Path, folder: Path, update: Manifest, text_files: [Text]) {
-  for file in text_files + update.new.filter_map(new => new?.file) {
-    if leads_to(out, folder, file) { fail bad_input("--out would overwrite {file}") }
-  }
-}
-
 spec fn were_read(change: Change, table: Table) -> Bool {
   last manifest.parse returned update
     and identical(table, update.table)
     and change == Change { running: update.running, target: update.target() }
-}
-
-// Each image fits, with its header page, in any slot that update.txt gives for its board.
-spec fn fit_stated_slots(contents: [List<u8>; board_count]) -> Bool {
-  last manifest.parse returned update and every at, stated in update.slot_sizes {
-    if stated is some(slot_size) { contents[at].size + 256 <= slot_size }
-  }
 }
 
 fn run(options: Options) {
@@ -179,11 +69,11 @@ fn run(options: Options) {
 
   // An image that's too large for its slot is never planned for, reported on or rehearsed.
   claim before planner.find_order(_, _, _) {
-    last read_images returned images and fit_stated_slots(images.contents)
+    last input.read_images returned images and input.fit_stated_slots(images.contents)
   }
 
   claim before output.print(_) { planner.find_order called }
-  claim before rehearsal.rehearse(_, contents, _, _, _) { fit_stated_slots(contents) }
+  claim before rehearsal.rehearse(_, contents, _, _, _) { input.fit_stated_slots(contents) }
 
   // It exits with 1 only if there's no safe order, and with 0 only after a rehearsal that went
   // well.
@@ -208,13 +98,7 @@ fn run(options: Options) {
     rehearsal.went_well(scenarios) or output.print failed _ or fails Stop { exit_code: 4, .. }
   }
 
-  folder = options.folder.path()
-  update = read_manifest(folder)
-  images = read_images(folder, update)
-  if options.out is some(out) {
-    refuse_to_overwrite_input(out.path(), folder, update, [manifest_name])
-  }
-
+  (update, images) = input.read_update(options)
   change = Change { running: update.running, target: update.target() }
   order = planner.choose_order(change, update.table, update.last_board) catch obstacle {
     output.print("No safe order\n{report.obstacle_text(obstacle, change)}")
@@ -253,7 +137,7 @@ fn run_fleet(options: Options) {
   claim before io.save(_, bytes) {
     last fleet.parse returned listed
       and last manifest.parse returned update
-      and last read_images returned images
+      and last input.read_images returned images
       and last release.plan_all returned plans
       and bundle.holds(bytes, plans.filter_map(plan => plan.scheme()))
       and every running, _ in listed {
@@ -279,18 +163,18 @@ fn run_fleet(options: Options) {
   claim before rehearsal.rehearse(_, contents, _, table, cuts, _) {
     last manifest.parse returned update
       and identical(table, update.table)
-      and last read_images returned images
+      and last input.read_images returned images
       and contents == images.contents
       and cuts == options.cuts
   }
 
   // An image that's too large for its slot is never planned for, reported on or rehearsed.
   claim before release.plan_all(_, _, _, _) {
-    last read_images returned images and fit_stated_slots(images.contents)
+    last input.read_images returned images and input.fit_stated_slots(images.contents)
   }
 
   claim before output.print(_) { release.plan_all called }
-  claim before rehearsal.rehearse(_, contents, _, _, _, _) { fit_stated_slots(contents) }
+  claim before rehearsal.rehearse(_, contents, _, _, _, _) { input.fit_stated_slots(contents) }
 
   // It exits with 4 if any run was unsafe, and with 1 only if some machines have no safe order.
   claim output.print failed _
@@ -307,14 +191,9 @@ fn run_fleet(options: Options) {
   claim never fails Stop { exit_code: 0, .. }
   claim never uses files except [files.read, io.is_same_file, io.save]
 
-  folder = options.folder.path()
-  update = read_manifest(folder)
-  images = read_images(folder, update)
-  if options.out is some(out) {
-    refuse_to_overwrite_input(out.path(), folder, update, [manifest_name, fleet_name])
-  }
-
-  plans = release.plan_all(read_fleet(folder), images.described, update.table, update.last_board)
+  (update, images) = input.read_update(options)
+  machines = input.read_fleet(options.folder.path())
+  plans = release.plan_all(machines, images.described, update.table, update.last_board)
   offered = bundle.encode(plans.filter_map(plan => plan.scheme()))
   runs = rehearse_fleet(plans, offered, images.contents, update.table, options.cuts)
   output.print(report.machines_text(plans))
