@@ -1,9 +1,8 @@
-// Reads fleet.txt, which says how many machines run each combination of versions. Versions, spacing
-// and comments are as in update.txt.
+// Reads fleet.txt, which says how many machines run each combination of versions.
 //
 //   1200 1.4 5.0 1.0 3.1   # a count, and then the motor, display, heater and radio versions
 import ./boards { Combination, Version }
-import ./manifest { Invalid, lines_of, parse_version, words_of }
+import ./syntax { Invalid, lines_of, parse_version, words_of }
 
 const max_count = 999_999_999
 

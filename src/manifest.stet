@@ -8,6 +8,7 @@
 import ./boards { Board, Combination, Version, board_count }
 import ./compatibility { Pair, Side, Table }
 import ./flash { sector_size }
+import ./syntax { Invalid, lines_of, parse_version, words_of }
 
 const max_slot_size = 4_294_967_296
 
@@ -23,8 +24,6 @@ pub data Manifest {
   last_board: Board?,
   table: Table,
 }
-
-pub data Invalid { message: Text }
 
 // What the lines so far have said.
 type Draft {
@@ -62,13 +61,6 @@ spec fn heeds(slot_sizes: [SlotSize?; board_count], words: [Str]) -> Bool {
 spec fn names_last(words: [Str], board: Board) -> Bool {
   words is ["last", name] and name == board.name
 }
-
-// A line ends at LF, CR LF or a lone CR. `lines` only knows the first two.
-pub fn lines_of(text: Str) -> List<Str> {
-  text.trim_prefix("\u{feff}").lines().flat_map(line => line.split('\r').list())
-}
-
-pub fn words_of(line: Str) -> List<Str> { line.cut('#').0.words().list() }
 
 pub fn parse(text: Str) -> Manifest fails Invalid {
   // The table allows just the pairs that a talk line names.
@@ -178,10 +170,6 @@ fn Draft.add_last(edit self, board: Board) {
 fn parse_board(name: Str) -> Board {
   Board.from_name(name)
     else fail Invalid { message: "{name} isn't motor, display, heater or radio" }
-}
-
-pub fn parse_version(word: Str) -> Version {
-  Version.parse(word) else fail Invalid { message: "{word} isn't a version such as 1.4 or 1.4.2" }
 }
 
 fn parse_slot_size(word: Str) -> SlotSize {

@@ -99,14 +99,6 @@ test "any other last line is refused, with its line" {
   }
 }
 
-test "a line ends at LF, CR LF or CR, in any mix" (drawn: [(Text, LineEnding)]) {
-  lines = drawn.map(((noise, ending)) => {
-    (noise.replace("\n", "").replace("\r", "").replace("\u{feff}", ""), ending)
-  })
-
-  expect lines_of("{samples.text_of(lines)}end") == lines.map(line => line.0[..]) + ["end"]
-}
-
 test "nothing else ends a line" {
   other = each("\u{0}", "\u{b}", "\u{c}", "\u{1a}", "\u{1e}", "\u{85}", "\u{2028}", "\u{2029}")
   expect complaint("# a{other}wash\nlast") == "line 2: expected last NAME"
