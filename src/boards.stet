@@ -1,4 +1,5 @@
 // The four boards, and the versions of firmware that they run.
+import ./plain_number
 
 pub table Board {
   motor
@@ -29,11 +30,7 @@ pub fn Version.parse(text: Str) -> Version? {
   }
 }
 
-// A leading zero is refused, so that 1.04 and 1.4 aren't silently taken for the same version.
-fn parse_part(digits: Str) -> u16? {
-  if digits.size > 1 and digits.starts_with("0") { return none }
-  u16.of(try digits.parse_digits(10))
-}
+fn parse_part(digits: Str) -> u16? { u16.of(try plain_number.parse(digits)) }
 
 pub Version is Shown {
   fn text(self) -> Text {

@@ -2,6 +2,7 @@
 //
 //   1200 1.4 5.0 1.0 3.1   # a count, and then the motor, display, heater and radio versions
 import ./boards { Combination, Version }
+import ./plain_number
 import ./syntax { Invalid, lines_of, parse_version, words_of }
 
 const max_count = 999_999_999
@@ -63,9 +64,6 @@ fn parse_line(words: [Str]) -> (Int, Combination) {
 }
 
 fn parse_count(word: Str) -> Int {
-  if not word.starts_with("0") and word.parse_digits(10) is some(count) and count <= max_count {
-    return Int(count)
-  }
-
+  if plain_number.parse(word) is some(count) and 1 <= count <= max_count { return count }
   fail Invalid { message: "{word} isn't a plain count from 1 to {max_count}" }
 }

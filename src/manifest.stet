@@ -8,6 +8,7 @@
 import ./boards { Board, Combination, Version, board_count }
 import ./compatibility { Pair, Side, Table }
 import ./flash { sector_size }
+import ./plain_number
 import ./syntax { Invalid, lines_of, parse_version, words_of }
 
 const max_slot_size = 4_294_967_296
@@ -173,12 +174,7 @@ fn parse_board(name: Str) -> Board {
 }
 
 fn parse_slot_size(word: Str) -> SlotSize {
-  if not word.starts_with("0")
-      and word.parse_digits(10) is some(bytes)
-      and SlotSize.of(bytes) is some(size) {
-    return size
-  }
-
+  if plain_number.parse(word) is some(bytes) and SlotSize.of(bytes) is some(size) { return size }
   fail Invalid {
     message: "{word} isn't a plain multiple of {sector_size} from {sector_size} to {max_slot_size}",
   }
