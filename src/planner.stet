@@ -77,7 +77,7 @@ pub fn choose_order(change: Change, table: Table, last_board: Board?) -> Order f
 
 // Returns the first safe order that ends on `last_board`. If that board gets no new image, or no
 // safe order ends on it, it's just the first safe order.
-pub fn find_order(change: Change, table: Table, last_board: Board? = none) -> Order? {
+pub fn find_order(change: Change, table: Table, last_board: Board?) -> Order? {
   claim if result is some(order) { is_safe(order, change, table) }
   claim if result is none {
     every order: Order { not is_safe(order, change, table) }

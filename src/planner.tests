@@ -31,14 +31,14 @@ fn table_of_waits(waits: [(Board, Board)]) -> Table {
 
 test "a board switches after those that it needs" {
   table = table_of_waits([(:motor, :display), (:heater, :motor), (:display, :radio)])
-  expect find_order(all_change, table) == [:radio, :display, :motor, :heater]
+  expect find_order(all_change, table, last_board: none) == [:radio, :display, :motor, :heater]
   expect find_obstacle(all_change, table) is none
 }
 
 test "a ring has no order, and just its boards are named" {
   table =
     table_of_waits([(:motor, :display), (:display, :radio), (:radio, :heater), (:heater, :display)])
-  expect find_order(all_change, table) is none
+  expect find_order(all_change, table, last_board: none) is none
   expect find_obstacle(all_change, table) == :ring([:display, :radio, :heater])
 }
 
@@ -46,7 +46,8 @@ test "there's no order from or to a combination that doesn't work" {
   pair = Conflict { first: :display, second: :radio }
   broken_now = table_without([((:radio, false), (:display, false))])
   broken_later = table_without([((:radio, true), (:display, true))])
-  expect find_order(all_change, each(broken_now, broken_later, Table.new())) is none
+  broken = each(broken_now, broken_later, Table.new())
+  expect find_order(all_change, broken, last_board: none) is none
   expect find_obstacle(all_change, broken_now) == :running_conflict(pair)
   expect find_obstacle(all_change, broken_later) == :target_conflict(pair)
 }
@@ -83,7 +84,7 @@ test "on all 4,096 tables of waits, an order is found if any path exists, or els
   for chosen in 0..4096 {
     waits = waits_of(chosen)
     table = table_of_waits(waits)
-    expect (find_order(all_change, table) is not none) == can_reach_all_new(waits)
+    expect (find_order(all_change, table, last_board: none) is not none) == can_reach_all_new(waits)
     if find_obstacle(all_change, table) is some(:ring(ring)) {
       for at, board in ring { expect waits.has((board, ring[(at + 1) % ring.size])) }
     } else {
@@ -99,12 +100,13 @@ test "there's an obstacle exactly when there's no order" (gaps: [(End, End)], st
   }
 
   table = table_without(gaps)
-  expect (find_order(change, table) is none) == (find_obstacle(change, table) is not none)
+  expect (find_order(change, table, last_board: none) is none)
+    == (find_obstacle(change, table) is not none)
 }
 
 test "the board that's named goes last, and the others keep their order" {
   table = table_of_waits([(:motor, :heater)])
-  expect find_order(all_change, table) == [:display, :heater, :motor, :radio]
+  expect find_order(all_change, table, last_board: none) == [:display, :heater, :motor, :radio]
   expect find_order(all_change, table, :display) == [:heater, :motor, :radio, :display]
   expect find_order(all_change, table, :motor) == [:display, :heater, :radio, :motor]
 }

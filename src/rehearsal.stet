@@ -101,16 +101,16 @@ spec fn every_waking_was_safe() -> Bool {
 }
 
 // Returns a scenario in which every trial passes, and then one for each flaw in each new image.
-// `contents` has the new images, in the order of `Board.all`. Given a bundle, the machine is
-// offered that, and has to find the scheme in it. It panics if staging refuses, or takes another
-// scheme.
+// `contents` has the new images, in the order of `Board.all`. `offered` is a bundle in which the
+// machine has to find the scheme, or none if it's given the scheme itself. It panics if staging
+// refuses, or takes another scheme.
 pub fn rehearse(
   scheme: Scheme,
   contents: [List<u8>; board_count],
   change: Change,
   table: Table,
   cuts_in_a_row: Int,
-  bundle: [u8]? = none,
+  offered: [u8]?,
 ) -> List<Scenario> {
   require cuts_in_a_row >= 1
 
@@ -131,15 +131,15 @@ pub fn rehearse(
   claim before wash.press_start(held) { identical(held, table) }
 
   // The machine is offered the whole bundle, and it's this scheme that it takes.
-  claim before staging.begin_from_bundle(offered, _, _) { offered == bundle }
-  claim bundle is none or staging.begin_from_bundle returned _
+  claim before staging.begin_from_bundle(bytes, _, _) { bytes == offered }
+  claim offered is none or staging.begin_from_bundle returned _
   claim if succeeds {
     every staging.begin_from_bundle(_, _, _) returned taken { taken == scheme }
   }
 
-  var rig = Rig.used(scheme, contents, change, table, bundle)
+  var rig = Rig.used(scheme, contents, change, table, offered)
   start = rig.machine.checkpoint()
-  rig.stage(scheme, contents, bundle)
+  rig.stage(scheme, contents, offered)
   staging_log = rig.machine.take_log()
   rig.machine.go_back(start)
   staging_cuts = rig.cut_everywhere(staging_log, cuts_in_a_row)
@@ -194,12 +194,12 @@ fn Rig.used(
   contents: [List<u8>; board_count],
   change: Change,
   table: Table,
-  bundle: [u8]? = none,
+  offered: [u8]?,
 ) -> Rig {
   var sizes = [Size(0); board_count]
   for at, bytes in contents { sizes[at] = bytes.size }
   var rig = Rig { machine: Machine.new(change.running, old_slots, sizes), change, table }
-  rig.stage(scheme, contents, bundle)
+  rig.stage(scheme, contents, offered)
   last = scheme.steps.last_where(step => step.new is not none) else panic("something changes")
   rig.machine.fault = Fault { board: last.board, flaw: :fails_self_test }
   _ = rig.recover()
@@ -208,10 +208,10 @@ fn Rig.used(
   rig
 }
 
-fn Rig.stage(edit self, scheme: Scheme, contents: [List<u8>; board_count], bundle: [u8]? = none) {
+fn Rig.stage(edit self, scheme: Scheme, contents: [List<u8>; board_count], offered: [u8]?) {
   with Boards, JournalFlash = edit @machine {
-    if bundle is some(offered) {
-      taken = staging.begin_from_bundle(offered, contents, @table)
+    if offered is some(bytes) {
+      taken = staging.begin_from_bundle(bytes, contents, @table)
       if taken != scheme { panic("the machine took another scheme from the bundle") }
     } else {
       staging.begin(scheme, contents, @table)

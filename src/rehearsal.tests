@@ -1,15 +1,20 @@
 import sim
 import tasks
-import ./bundle as bundles
+import ./bundle
 import ./image { Image }
 import ./samples { change, table_for }
 
 fn rehearse_sample(table: Table, cuts_in_a_row: Int) -> List<Scenario> {
-  rehearse(samples.scheme_from(1), samples.contents(1), change, table, cuts_in_a_row)
+  rehearse(samples.scheme_from(1), samples.contents(1), change, table, cuts_in_a_row, offered: none)
 }
 
 fn sample_rig() -> Rig {
-  Rig.used(samples.scheme_from(1), samples.contents(1), change, table_for(samples.order))
+  table = table_for(samples.order)
+  Rig.used(samples.scheme_from(1), samples.contents(1), change, table, offered: none)
+}
+
+fn Rig.stage_sample(edit self) {
+  @stage(samples.scheme_from(1), samples.contents(1), offered: none)
 }
 
 test "the only safe order survives any two cuts, with or without a failed trial" {
@@ -33,7 +38,7 @@ test "the only safe order survives any two cuts, with or without a failed trial"
 // Staging would refuse an unsafe order, so the table is swapped for one that forbids it afterward.
 fn rehearse_unsafe_order(cuts_in_a_row: Int) -> List<Scenario> {
   var rig = sample_rig()
-  rig.stage(samples.scheme_from(1), samples.contents(1))
+  rig.stage_sample()
   rig.machine.forget_history()
   rig.table = table_for([:radio, :motor, :display, :heater])
   rig.run_scenarios(samples.scheme_from(1), [], cuts_in_a_row)
@@ -83,9 +88,7 @@ fn plain_cut(rig: Rig, log: [Event], at: Int, tear: Tear?) -> Rig {
 // Runs whatever the main board has left to do, or else offers it the update if it hasn't had it.
 fn next_log(rig: Rig) -> List<Event> {
   var ahead = copy rig
-  if ahead.pending_action() is none and ahead.versions() == change.running {
-    ahead.stage(samples.scheme_from(1), samples.contents(1))
-  }
+  if ahead.pending_action() is none and ahead.versions() == change.running { ahead.stage_sample() }
 
   _ = ahead.recover()
   ahead.machine.take_log()
@@ -93,7 +96,7 @@ fn next_log(rig: Rig) -> List<Event> {
 
 test "the rehearsal agrees with cutting a fresh copy of the machine each time" {
   var rig = sample_rig()
-  rig.stage(samples.scheme_from(1), samples.contents(1))
+  rig.stage_sample()
   _ = rig.machine.take_log()
   scenario = rehearse_sample(rig.table, 1)[each(0..9)]
   rig.machine.fault = scenario.fault
@@ -129,7 +132,7 @@ test "after any run of cuts and fresh offers, the update can still be made" (
   }
 
   rig.machine.fault = none
-  if rig.finish() is :all_old { rig.stage(samples.scheme_from(1), samples.contents(1)) }
+  if rig.finish() is :all_old { rig.stage_sample() }
   expect rig.finish() == :all_new
 
   // The update after it goes back to the first slots.
@@ -166,7 +169,7 @@ test "an unsafe combination that only a second cut reaches is caught" {
 
 test "a main board that halts is caught, though the machine still works" {
   var rig = sample_rig()
-  rig.stage(samples.scheme_from(1), samples.contents(1))
+  rig.stage_sample()
   samples.add_stray_marks(edit rig.machine, [each(2, 11)])
   expect rig.find_hazard() is none
   expect rig.wake().ending == :unsafe(:unfinished)
@@ -174,7 +177,7 @@ test "a main board that halts is caught, though the machine still works" {
 
 test "an update that doesn't go through, with no cut or fault to stop it, is caught" {
   var rig = sample_rig()
-  rig.stage(samples.scheme_from(1), samples.contents(1))
+  rig.stage_sample()
   samples.add_stray_marks(edit rig.machine, [12])
   expect rig.run_uncut() == :unsafe(:wrong_ending)
   expect rig.versions() == change.running
@@ -182,7 +185,7 @@ test "an update that doesn't go through, with no cut or fault to stop it, is cau
 
 test "ending on an image that fails its trials is caught" {
   var rig = sample_rig()
-  rig.stage(samples.scheme_from(1), samples.contents(1))
+  rig.stage_sample()
   expect rig.finish() == :all_new
   rig.machine.fault = Fault { board: :motor, flaw: :fails_self_test }
   expect rig.finish() == :unsafe(:wrong_ending)
@@ -190,7 +193,8 @@ test "ending on an image that fails its trials is caught" {
 
 test "a scheme that leaves out a board's new image is caught" {
   scheme = samples.scheme_from(1, stays: [:heater])
-  scenarios = rehearse(scheme, samples.contents(1), change, table_for(samples.order), 1)
+  scenarios =
+    rehearse(scheme, samples.contents(1), change, table_for(samples.order), 1, offered: none)
   expect scenarios[0].uncut == :unsafe(:early_erase)
 }
 
@@ -198,7 +202,8 @@ test "an image that ends at the edge of a page or a sector is staged over used f
   var contents = samples.contents(1), steps = samples.scheme_from(1).steps
   contents[Int(Board.radio)] = List.filled(each(1, 256, 257, 3840, 3841, 4096), u8(0))
   steps[0].new = Image.describe(change.target[0], contents[Int(Board.radio)])
-  scenarios = rehearse(Scheme { steps }, contents, change, table_for(samples.order), 1)
+  scenarios =
+    rehearse(Scheme { steps }, contents, change, table_for(samples.order), 1, offered: none)
   expect scenarios[0].uncut == :all_new and tally(scenarios).unsafe == 0
 }
 
@@ -212,8 +217,8 @@ test "every cut in a trial boot comes while its board is being tried" {
   scheme = samples.scheme_from(1, stays)
   var target = change.target
   for step in scheme.steps { target[Int(step.board)] = step.final_version() }
-  scenarios =
-    rehearse(scheme, samples.contents(1), Change { ..change, target }, samples.table_of(none), 1)
+  (partial, table) = (Change { ..change, target }, samples.table_of(none))
+  scenarios = rehearse(scheme, samples.contents(1), partial, table, 1, offered: none)
   for scenario in scenarios {
     for cut in scenario.cuts {
       if cut.operation is :trial(board) {
@@ -225,7 +230,7 @@ test "every cut in a trial boot comes while its board is being tried" {
 
 fn rehearse_from_bundle(schemes: [Scheme]) -> List<Scenario> {
   table = table_for(samples.order)
-  rehearse(samples.scheme_from(1), samples.contents(1), change, table, 1, bundles.encode(schemes))
+  rehearse(samples.scheme_from(1), samples.contents(1), change, table, 1, bundle.encode(schemes))
 }
 
 test "a scheme in a bundle gets the rehearsal that it would get alone" {

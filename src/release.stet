@@ -50,7 +50,7 @@ pub fn plan_all(
   fleet: Fleet,
   images: [Image?; board_count],
   table: Table,
-  last_board: Board? = none,
+  last_board: Board?,
 ) -> List<Plan> {
   claim every plan in result { plan.is_right(images, table, last_board) }
   claim result.size == fleet.size and every running, machines in fleet {
@@ -71,7 +71,7 @@ fn plan_one(
   machines: Int,
   images: [Image?; board_count],
   table: Table,
-  last_board: Board? = none,
+  last_board: Board?,
 ) -> Plan {
   claim result.change.running == running and result.machines == machines
   claim result.is_right(images, table, last_board)

@@ -14,8 +14,12 @@ fn on(majors: [u16; board_count]) -> Combination {
   versions
 }
 
+fn plan_for(majors: [u16; board_count], table: Table) -> Plan {
+  plan_one(on(majors), 7, images(), table, last_board: none)
+}
+
 test "a board gets its image unless it already runs that version, even from a higher one" {
-  plan = plan_one(on([1, 2, 3, 4]), 7, images(), samples.table_of(none))
+  plan = plan_for([1, 2, 3, 4], samples.table_of(none))
   expect plan.change.target == on([2, 2, 2, 4])
   expect plan.scheme()
     == planner.make_scheme([:motor, :display, :heater, :radio], on([1, 2, 3, 4]), [
@@ -28,8 +32,8 @@ test "a board gets its image unless it already runs that version, even from a hi
 
 test "a combination that needs no image is up to date only if its boards can talk" {
   table = samples.table_of(samples.change.target[0])
-  expect plan_one(on([2, 2, 2, 2]), 1, images(), table).verdict == :up_to_date
-  expect plan_one(on([2, 2, 2, 1]), 1, images(), table).verdict
+  expect plan_for([2, 2, 2, 2], table).verdict == :up_to_date
+  expect plan_for([2, 2, 2, 1], table).verdict
     == :no_safe_order(:running_conflict(Conflict { first: :motor, second: :radio }))
 }
 
@@ -40,7 +44,7 @@ test "each combination gets its own order" {
     ([1, 1, 2, 1], "[display, motor]"),
     ([1, 2, 2, 1], "[motor]"),
   ] {
-    planned = try plan_one(on(majors), 1, images(), table).scheme()
+    planned = try plan_for(majors, table).scheme()
     updated = planned.steps.filter(step => step.new is not none)
     expect "{updated.map(step => step.board)}" == switched
   }
@@ -58,6 +62,6 @@ test "plans are in version order, by number and then by board" {
   ]
 
   listed = fleet.parse(ascending.reversed().map(line => "1 {line}").join("\n"))
-  plans = plan_all(listed, images(), samples.table_of(none))
+  plans = plan_all(listed, images(), samples.table_of(none), last_board: none)
   expect plans.map(plan => plan.change.running.map(version => "{version}").join(" ")) == ascending
 }

@@ -100,7 +100,8 @@ pub fn run(options: Options) {
   scheme = planner.make_scheme(order, change.running, images.described)
   output.print(report.scheme_text(scheme))
 
-  scenarios = rehearsal.rehearse(scheme, images.contents, change, update.table, options.cuts)
+  scenarios =
+    rehearsal.rehearse(scheme, images.contents, change, update.table, options.cuts, offered: none)
   output.print(report.rehearsal_text(scenarios, scheme, options.each))
   output.warn_if_not_last(change, update)
   runs = rehearsal.tally(scenarios)
