@@ -13,6 +13,7 @@ import ./journal { JournalFlash }
 import ./machine { Area, Event, Fault, Flaw, Machine }
 import ./planner { Change }
 import ./progress { Action }
+import ./roll_call
 import ./scheme { Scheme }
 import ./staging
 import ./updater
@@ -373,7 +374,7 @@ fn Rig.observe(edit self) -> Observation {
 }
 
 fn Rig.versions(edit self) -> Combination? {
-  with Boards = edit @machine { wash.ask_versions() }
+  with Boards = edit @machine { roll_call.ask_versions() }
 }
 
 fn Rig.pending_action(edit self) -> Action? {

@@ -1,10 +1,37 @@
-// Asks the boards whether they're where the journal says, so that not even a stray mark can get a
-// board switched out of turn, or an old image erased.
-import ./boards { board_count }
+// Asks the boards what they run, and whether that's where the journal says they are. That way not
+// even a stray mark can get a board switched out of turn, or an old image erased.
+import ./boards { Board, Combination, board_count }
 import ./bus { Boards, Running }
 import ./journal { Journal }
 import ./progress { StepIndex }
 import ./scheme { Scheme }
+
+// What each board runs, in the order of `Board.all`.
+pub type Roll = [Running?; board_count]
+
+pub fn ask_all() -> Roll {
+  [
+    Boards.running(:motor),
+    Boards.running(:display),
+    Boards.running(:heater),
+    Boards.running(:radio),
+  ]
+}
+
+// Calls the roll and keeps just the versions. Returns none if a board didn't boot.
+pub fn ask_versions() -> Combination? {
+  claim (result is none) == Boards.running returned none
+  claim if result is some(versions) {
+    every board: Board {
+      any Boards.running(asked) returned answer {
+        asked == board and answer?.image.version == versions[Int(board)]
+      }
+    }
+  }
+
+  [some(motor), some(display), some(heater), some(radio)] = ask_all() else return none
+  [motor.image.version, display.image.version, heater.image.version, radio.image.version]
+}
 
 // Whether a board answers with a version that the scheme doesn't name for it.
 pub fn any_runs_unplanned_version(planned: Scheme) -> Bool {
@@ -87,18 +114,6 @@ pub fn later_run_old_versions(open: Journal, turn: StepIndex) -> Bool {
   }
 
   true
-}
-
-// What each board runs, in the order of `Board.all`.
-pub type Roll = [Running?; board_count]
-
-pub fn ask_all() -> Roll {
-  [
-    Boards.running(:motor),
-    Boards.running(:display),
-    Boards.running(:heater),
-    Boards.running(:radio),
-  ]
 }
 
 // Whether the boards contradict a journal that has ended, and one that has switched still has its

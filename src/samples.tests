@@ -8,10 +8,10 @@ import ./image { Image }
 import ./journal { JournalFlash }
 import ./machine { Machine }
 import ./planner { Change, Order }
+import ./roll_call
 import ./scheme { Scheme }
 import ./staging
 import ./updater
-import ./wash
 
 pub const order: Order = [:radio, :display, :motor, :heater]
 const image_size = 300
@@ -77,7 +77,7 @@ pub fn resume(edit machine: Machine) {
 
 pub fn wake(edit machine: Machine) -> Combination? {
   machine.power_cycle()
-  with Boards = edit machine { wash.ask_versions() }
+  with Boards = edit machine { roll_call.ask_versions() }
 }
 
 pub fn add_stray_marks(edit machine: Machine, places: [Int]) {

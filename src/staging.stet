@@ -13,7 +13,6 @@ import ./planner { Change, Order }
 import ./progress { StepIndex }
 import ./roll_call { Roll }
 import ./scheme { Scheme }
-import ./wash
 
 pub type Refusal =
   | update_in_progress
@@ -134,7 +133,7 @@ pub fn begin(scheme: Scheme, contents: [List<u8>; board_count], table: Table) fa
 
   // The boards are asked once, so one that's silent for this check can't go on to be written to.
   roll = roll_call.ask_all()
-  refuse_if_update_is_open(roll)
+  refuse_if_journal_is_needed(roll)
 
   var old_slots = [Slot.a; board_count]
   for at, step in scheme.steps {
@@ -174,7 +173,7 @@ pub fn begin_from_bundle(offered: [u8], contents: [List<u8>; board_count], table
   claim before begin(taken, _, _) {
     last bundle.decode(offered) returned some(schemes)
       and bundle.holds(offered, schemes)
-      and last wash.ask_versions returned some(versions)
+      and last roll_call.ask_versions returned some(versions)
       and schemes.filter(listed => listed.starts_on(versions)) == [taken]
   }
 
@@ -188,10 +187,10 @@ pub fn begin_from_bundle(offered: [u8], contents: [List<u8>; board_count], table
   }
 
   // This comes first so that a half-updated machine gives the real reason, whatever it matches.
-  refuse_if_update_is_open(roll_call.ask_all())
+  refuse_if_journal_is_needed(roll_call.ask_all())
 
   schemes = bundle.decode(offered) else fail :damaged_bundle
-  versions = wash.ask_versions() else fail :silent_board
+  versions = roll_call.ask_versions() else fail :silent_board
   matching = schemes.filter(listed => listed.starts_on(versions))
   if matching.size > 1 { fail :several_schemes }
   [chosen] = matching else fail :no_scheme
@@ -199,7 +198,9 @@ pub fn begin_from_bundle(offered: [u8], contents: [List<u8>; board_count], table
   chosen
 }
 
-fn refuse_if_update_is_open(roll: Roll) fails Refusal {
+// The next update overwrites the journal and the old images. They may still be needed if the
+// journal is open or damaged, or says that its update has ended when that may be unfinished.
+fn refuse_if_journal_is_needed(roll: Roll) fails Refusal {
   match journal.load() {
     :nothing => {}
     :damaged => fail :damaged_journal

@@ -89,7 +89,7 @@ test "no set of marks lets the next update erase an old image" {
     places = List.filled_by(progress.mark_count, place => place)
     samples.add_stray_marks(edit machine, places.filter(place => (chosen >> place) & 1 == 1))
     with Boards, JournalFlash = edit machine {
-      expect refuse_if_update_is_open(roll_call.ask_all()) fails _
+      expect refuse_if_journal_is_needed(roll_call.ask_all()) fails _
     }
 
     machine.go_back(start)

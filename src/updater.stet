@@ -10,7 +10,7 @@ import ./scheme { Scheme }
 // None comes from a power cut or a failed trial alone. The main board leaves everything as it is.
 pub type Halt =
   | damaged_journal
-  | boards_disagree    // The journal says that a board is on one image, and it isn't.
+  | boards_disagree    // A board is silent, or isn't on the image that the journal says it's on.
   | old_image_lost     // A retreat has nothing to switch a board back to.
   | unplanned_version  // A board answers with a version that the scheme doesn't name for it.
 

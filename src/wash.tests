@@ -1,4 +1,6 @@
+import ./boards { Board, Version }
 import ./bootloader { Slot }
+import ./bus { Boards }
 import ./compatibility { Side }
 import ./machine { Machine }
 
