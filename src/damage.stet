@@ -70,6 +70,6 @@ pub proof fn boards_on_course_can_talk(
   if model.would_boot() is some(versions) {
     last_switched = planned.steps.find_last_where(step => not boots_old(model, step)) else 0
     now = Progress { confirmed: last_switched }
-    recovery.boards_in_step_can_talk(versions, now, order, change, table)
+    recovery.boards_that_match_can_talk(versions, now, order, change, table)
   }
 }

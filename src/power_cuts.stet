@@ -1,8 +1,9 @@
-// Runs the main board's own code on model.stet, to prove what a power cut can leave behind. The
-// command doesn't call these functions.
+// The proof that any number of power cuts is safe. It runs the main board's own code on the
+// hardware in model.stet, which it assumes. The command doesn't call these functions.
 //
 // `begin_update` establishes `has_update`, and `live_through` keeps it through any cuts. The two
-// lemmas at the end say what it means for the machine's owner.
+// lemmas at the end say what it means for the machine's owner. The proof gets what a torn write can
+// leave from torn_journal.stet, and which versions can then talk from recovery.stet.
 import ./boards { board_count }
 import ./bootloader { Slot }
 import ./bus { Boards }
@@ -211,8 +212,8 @@ pub proof fn the_boards_wake_up_working(
 
     prove model.would_boot() is not none
     if model.would_boot() is some(versions) {
-      prove recovery.is_in_step(versions, open.progress, order, change)
-      recovery.boards_in_step_can_talk(versions, open.progress, order, change, table)
+      prove recovery.matches_marks(versions, open.progress, order, change)
+      recovery.boards_that_match_can_talk(versions, open.progress, order, change, table)
     }
   }
 }
