@@ -55,6 +55,8 @@ pub fn parse(bytes: [u8]) -> Fleet fails Invalid {
 }
 
 fn parse_line(words: [Str]) -> (Int, Combination) {
+  claim if succeeds { lists(words, result.1) }
+
   [count, motor, display, heater, radio] = words
     else fail Invalid { message: "expected COUNT MOTOR DISPLAY HEATER RADIO" }
   (
