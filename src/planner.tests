@@ -1,28 +1,8 @@
-import ./boards { Version }
-import ./compatibility { Side }
+import ./samples { Firmware, table_without }
 
-const old_version = Version { major: 1, minor: 0 }
-const new_version = Version { major: 2, minor: 0 }
-const all_change = Change { running: [old_version; 4], target: [new_version; 4] }
-
-// A board, and whether it's on its new version.
-type End = (Board, Bool)
-
-fn side(end: End) -> Side {
-  Side { board: end.0, version: if end.1 { new_version } else { old_version } }
-}
-
-fn table_without(gaps: [(End, End)]) -> Table {
-  ends = Board.all.flat_map(board => [(board, false), (board, true)])
-  var table = Table.new()
-  for a in ends {
-    for b in ends {
-      if not gaps.has((a, b)) and not gaps.has((b, a)) { table.allow(side(a), side(b)) }
-    }
-  }
-
-  table
-}
+const all_change = samples.change
+const old_version = all_change.running[0]
+const new_version = all_change.target[0]
 
 // A table in which the first board of each pair can't be new while the second is old.
 fn table_of_waits(waits: [(Board, Board)]) -> Table {
@@ -93,7 +73,10 @@ test "on all 4,096 tables of waits, an order is found if any path exists, or els
   }
 }
 
-test "there's an obstacle exactly when there's no order" (gaps: [(End, End)], stays: [Bool; 4]) {
+test "there's an obstacle exactly when there's no order" (
+  gaps: [(Firmware, Firmware)],
+  stays: [Bool; 4],
+) {
   var change = all_change
   for at, is_staying in stays {
     if is_staying { change.target[at] = old_version }

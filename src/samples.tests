@@ -45,6 +45,27 @@ pub fn table_of(version: Version?) -> Table {
   table
 }
 
+// A board, and whether it's on its new version.
+pub type Firmware = (Board, Bool)
+
+fn side(firmware: Firmware) -> Side {
+  (board, is_new) = firmware
+  Side { board, version: if is_new { change.target[0] } else { change.running[0] } }
+}
+
+// A table that allows every pair of the update's versions but these.
+pub fn table_without(gaps: [(Firmware, Firmware)]) -> Table {
+  all = Board.all.flat_map(board => [(board, false), (board, true)])
+  var table = Table.new()
+  for a in all {
+    for b in all {
+      if not gaps.has((a, b)) and not gaps.has((b, a)) { table.allow(side(a), side(b)) }
+    }
+  }
+
+  table
+}
+
 pub fn contents(from: u16) -> [List<u8>; 4] {
   var images: [List<u8>; 4] = [[], [], [], []]
   for at in 0..4 {

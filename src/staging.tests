@@ -1,4 +1,3 @@
-import ./compatibility { Side }
 import ./journal { JournalFlash }
 import ./machine { Event, Fault, Machine }
 import ./progress
@@ -114,29 +113,15 @@ test "a machine whose table lacks the new versions still washes after it's offer
   expect machine.take_log().is_empty()
 }
 
-// Allows every pair of the sample update's versions but one.
-fn table_without(first: Side, second: Side) -> Table {
-  sides = Board.all.flat_map(board => [side(board, 1), side(board, 2)])
-  var table = Table.new()
-  for a in sides {
-    for b in sides {
-      if (a, b) != (first, second) and (b, a) != (first, second) { table.allow(a, b) }
-    }
-  }
-
-  table
-}
-
-fn side(board: Board, major: u16) -> Side { Side { board, version: samples.versions(major)[0] } }
-
 test "an update is refused exactly when the table lacks a pair that it starts on or reaches" {
-  (radio, motor, motor_stays) = (each(1, 2), each(1, 2), each(false, true))
+  (is_radio_new, is_motor_new) = (each(false, true), each(false, true))
+  motor_stays = each(false, true)
   scheme = samples.scheme_from(1, stays: if motor_stays { [:motor] } else { [] })
-  table = table_without(side(:radio, u16(radio)), side(:motor, u16(motor)))
+  table = samples.table_without([((:radio, is_radio_new), (:motor, is_motor_new))])
   var machine = samples.new_machine()
 
   // Radio switches first, so its old version never meets the new motor.
-  if motor == 1 or (radio == 2 and not motor_stays) {
+  if not is_motor_new or (is_radio_new and not motor_stays) {
     expect samples.begin(edit machine, scheme, 1, table) fails :outdated_table
     expect machine.take_log().is_empty()
   } else {

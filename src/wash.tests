@@ -1,24 +1,13 @@
 import ./boards { Board, Version }
 import ./bootloader { Slot }
 import ./bus { Boards }
-import ./compatibility { Side }
 import ./machine { Machine }
+import ./samples
 
 const known = Version { major: 1, minor: 0 }
 
-fn table_of_known() -> Table {
-  var table = Table.new()
-  for a in Board.all {
-    for b in Board.all {
-      table.allow(Side { board: a, version: known }, Side { board: b, version: known })
-    }
-  }
-
-  table
-}
-
 fn washes(take machine: Machine) -> Bool {
-  has_started = with Boards, Drum = edit machine { press_start(table_of_known()) }
+  has_started = with Boards, Drum = edit machine { press_start(samples.table_of(known)) }
   expect machine.wash_count == Int(has_started)
   has_started
 }
