@@ -92,6 +92,14 @@ pub fn begin(edit machine: Machine, scheme: Scheme, from: u16, table: Table = ta
   with Boards, JournalFlash = edit machine { staging.begin(scheme, contents(from), table) }
 }
 
+// A machine on which the update has just been staged, with an empty log.
+pub fn staged(stays: [Board] = []) -> Machine {
+  var machine = new_machine()
+  begin(edit machine, scheme_from(1, stays), 1)
+  _ = machine.take_log()
+  machine
+}
+
 pub fn resume(edit machine: Machine) {
   with Boards, JournalFlash = edit machine { updater.resume() }
 }
@@ -121,7 +129,13 @@ pub fn install(edit machine: Machine, board: Board, slot: Slot, major: u16, byte
 }
 
 // Replaces a board with one that boots this firmware from this slot, and has nothing in the other.
-pub fn fit(edit machine: Machine, board: Board, slot: Slot, major: u16, bytes: [u8] = "other") {
+pub fn fit_new_board(
+  edit machine: Machine,
+  board: Board,
+  slot: Slot,
+  major: u16,
+  bytes: [u8] = "other",
+) {
   install(edit machine, board, slot, major, bytes)
   with Boards = edit machine {
     Boards.erase(board, slot.other(), 0)
@@ -129,6 +143,23 @@ pub fn fit(edit machine: Machine, board: Board, slot: Slot, major: u16, bytes: [
   }
 
   _ = machine.take_log()
+}
+
+fn selected_slot(machine: Machine, board: Board) -> Slot {
+  bootloader.selected(machine.cells(:selector(board)))
+}
+
+pub fn spare_slot(machine: Machine, board: Board) -> Slot { selected_slot(machine, board).other() }
+
+// Puts other firmware in the slot that a board boots. Its spare slot keeps what it had.
+pub fn reflash_selected_slot(edit machine: Machine, board: Board, major: u16) {
+  install(edit machine, board, selected_slot(machine, board), major)
+  _ = machine.take_log()
+}
+
+// Damages the image that a board boots, and logs nothing.
+pub fn silence(edit machine: Machine, board: Board) {
+  machine.replay(:write(:slot(board, selected_slot(machine, board)), :erase(0)))
 }
 
 pub table LineEnding | chars: Str {

@@ -37,8 +37,7 @@ test "the journal isn't opened if an image doesn't read back"
 
 // The sample update is staged and only radio has switched, so its spare slot has its old image.
 fn half_updated() -> Machine {
-  var machine = samples.new_machine()
-  samples.begin(edit machine, samples.scheme_from(1), 1)
+  var machine = samples.staged()
   with Boards = edit machine { Boards.select(:radio, :b) }
   _ = machine.take_log()
   machine
@@ -98,8 +97,7 @@ test "no set of marks lets the next update erase an old image" {
 test "an update is refused if any board didn't boot" {
   var machine = samples.new_machine()
   board = each(Board.all)
-  with Boards = edit machine { Boards.erase(board, (try Boards.running(board)).slot, 0) }
-  _ = machine.take_log()
+  samples.silence(edit machine, board)
   expect samples.begin(edit machine, samples.scheme_from(1), 1) fails :wrong_version(board)
   expect machine.take_log().is_empty()
 }
@@ -177,8 +175,7 @@ test "a bundle is refused before any write unless it's whole, and exactly one sc
 test "a bundle is refused before any write if a board is silent" {
   var machine = samples.new_machine()
   board = each(Board.all)
-  with Boards = edit machine { Boards.erase(board, (try Boards.running(board)).slot, 0) }
-  _ = machine.take_log()
+  samples.silence(edit machine, board)
   expect offer(edit machine, bundle.encode([samples.scheme_from(1)])) fails :silent_board
   expect machine.take_log().is_empty()
 }
@@ -216,8 +213,7 @@ test "a bundle's scheme is refused for an outdated table or a wrong image, as it
 
 // The sample update has gone through, or has been undone after its last trial.
 fn after_update(has_retreated: Bool) -> Machine {
-  var machine = samples.new_machine()
-  samples.begin(edit machine, samples.scheme_from(1), 1)
+  var machine = samples.staged()
   if has_retreated {
     machine.fault = Fault { board: :heater, flaw: :fails_self_test }
   }
@@ -230,7 +226,7 @@ fn after_update(has_retreated: Bool) -> Machine {
 
 test "a machine that's repaired after an update takes the next" {
   var machine = after_update(has_retreated: false)
-  samples.fit(edit machine, :radio, :a, 2, samples.contents(1)[Int(Board.radio)])
+  samples.fit_new_board(edit machine, :radio, :a, 2, samples.contents(1)[Int(Board.radio)])
   samples.begin(edit machine, samples.scheme_from(2), 2)
   samples.resume(edit machine)
   expect samples.wake(edit machine) == samples.versions(3)
@@ -238,7 +234,7 @@ test "a machine that's repaired after an update takes the next" {
 
 test "a machine that's repaired after a retreat takes its scheme from a bundle" {
   var machine = after_update(has_retreated: true)
-  samples.fit(edit machine, :radio, :b, 1)
+  samples.fit_new_board(edit machine, :radio, :b, 1)
   expect offer(edit machine, bundle.encode([samples.scheme_from(1)])) == samples.scheme_from(1)
   samples.resume(edit machine)
   expect samples.wake(edit machine) == samples.versions(2)
@@ -281,8 +277,7 @@ fn offer_next(take machine: Machine, is_bundled: Bool) -> (Refusal?, List<Event>
 }
 
 test "whatever board is fitted, an ended update is as good as none unless it may be unfinished" {
-  var machine = samples.new_machine()
-  samples.begin(edit machine, samples.scheme_from(1, stays: [:heater]), 1)
+  var machine = samples.staged(stays: [:heater])
   :journal(open) = (with JournalFlash = edit machine { journal.load() }) else panic("it's staged")
   (has_retreated, switched, are_old_images_kept) =
     (each(false, true), each(0..=3), each(false, true))

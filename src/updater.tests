@@ -5,14 +5,7 @@ import ./flash { Write }
 import ./image { Image }
 import ./machine { Event, Fault, Machine }
 import ./progress { Mark, Progress }
-import ./samples
-
-fn staged(stays: [Board] = []) -> Machine {
-  var machine = samples.new_machine()
-  samples.begin(edit machine, samples.scheme_from(1, stays), 1)
-  _ = machine.take_log()
-  machine
-}
+import ./samples { fit_new_board, reflash_selected_slot, silence, spare_slot, staged }
 
 fn count_old_images(edit machine: Machine) -> Int {
   with Boards = edit machine {
@@ -182,24 +175,14 @@ fn wakes_on_safe_order(edit machine: Machine) -> Bool {
     and majors.reversed().is_sorted()
 }
 
-fn spare_slot(machine: Machine, board: Board) -> Slot {
-  bootloader.selected(machine.cells(:selector(board))).other()
-}
-
-// Puts other firmware in the slot that a board boots, as if it had been replaced.
-fn replace_board(edit machine: Machine, board: Board, major: u16) {
-  samples.install(edit machine, board, spare_slot(machine, board).other(), major)
-  _ = machine.take_log()
-}
-
 test "an update waits while a board runs a version that the scheme doesn't name" {
   heater_stays = each(true, false)
   var machine = staged(stays: if heater_stays { [:heater] } else { [] })
-  replace_board(edit machine, :heater, 7)
+  reflash_selected_slot(edit machine, :heater, 7)
   expect samples.resume(edit machine) fails :unplanned_version
   expect machine.take_log().is_empty()
 
-  replace_board(edit machine, :heater, 1)
+  reflash_selected_slot(edit machine, :heater, 1)
   samples.resume(edit machine)
   expect wake_in_order(edit machine) == [2, 2, 2, if heater_stays { 1 } else { 2 }]
 }
@@ -210,7 +193,7 @@ test "the old images are kept while a board with no new image is silent" {
   expect samples.resume(edit machine) fails :boards_disagree
   expect count_old_images(edit machine) == 3
 
-  replace_board(edit machine, :heater, 1)
+  reflash_selected_slot(edit machine, :heater, 1)
   samples.resume(edit machine)
   expect wake_in_order(edit machine) == [2, 2, 2, 1] and count_old_images(edit machine) == 1
 }
@@ -236,18 +219,13 @@ test "an unplanned version stops an update or a retreat at any point" {
   board = each(Board.all)
   for event in events_ahead(machine) {
     var changed = copy machine
-    replace_board(edit changed, board, 7)
+    reflash_selected_slot(edit changed, board, 7)
     expect samples.resume(edit changed) fails :unplanned_version
     expect changed.take_log().is_empty()
 
     machine.replay(event)
     machine.power_cycle()
   }
-}
-
-// Damages the image that a board boots.
-fn silence(edit machine: Machine, board: Board) {
-  machine.replay(:write(:slot(board, spare_slot(machine, board).other()), :erase(0)))
 }
 
 test "a confirmed board that stops answering starts a retreat" {
@@ -313,11 +291,11 @@ test "a dead board starts no retreat while another contradicts the journal or th
   (dead, replaced) = each((Board.radio, Board.display), (Board.display, Board.radio))
   silence(edit machine, dead)
 
-  replace_board(edit machine, replaced, 7)
+  reflash_selected_slot(edit machine, replaced, 7)
   expect samples.resume(edit machine) fails :unplanned_version
   expect machine.take_log().is_empty()
 
-  replace_board(edit machine, replaced, 1)
+  reflash_selected_slot(edit machine, replaced, 1)
   expect samples.resume(edit machine) fails :boards_disagree
   expect machine.take_log().is_empty()
 }
@@ -325,7 +303,7 @@ test "a dead board starts no retreat while another contradicts the journal or th
 test "a retreat goes past a motor that runs its old version from its other slot, and revives radio" {
   var machine = confirmed(2)
   silence(edit machine, :radio)
-  samples.fit(edit machine, :motor, :b, 1)
+  fit_new_board(edit machine, :motor, :b, 1)
   samples.resume(edit machine)
   expect switches(edit machine) == [:display, :radio]
   expect samples.wake(edit machine) == samples.versions(1)
@@ -355,7 +333,7 @@ test "a retreat ends all old exactly when each board runs its old version or can
       :dead => silence(edit machine, board)
       :spare_erased => machine.replay(:write(:slot(board, spare), :erase(0)))
       :refitted => {
-        samples.fit(edit machine, board, spare_slot(unused, board), 1)
+        fit_new_board(edit machine, board, spare_slot(unused, board), 1)
         refitted.push(board)
       }
     }
@@ -404,7 +382,7 @@ FickleRadio is Boards {
 
   fn trial_boot(edit self, board: Board, slot: Slot) -> Bool fails PowerCut {
     silence(edit @machine, :radio)
-    if @major is some(major) { replace_board(edit @machine, :radio, major) }
+    if @major is some(major) { reflash_selected_slot(edit @machine, :radio, major) }
     with Boards = edit @machine { Boards.trial_boot(board, slot) }
   }
 }
