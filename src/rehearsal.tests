@@ -2,7 +2,7 @@ import sim
 import tasks
 import ./bundle
 import ./image { Image }
-import ./samples { change, table_for }
+import ./samples { NamedMark, change, table_for }
 
 fn rehearse_sample(table: Table, cuts_in_a_row: Int) -> List<Scenario> {
   rehearse(samples.scheme_from(1), samples.contents(1), change, table, cuts_in_a_row, offered: none)
@@ -170,7 +170,8 @@ test "an unsafe combination that only a second cut reaches is caught" {
 test "a main board that halts is caught, though the machine still works" {
   var rig = sample_rig()
   rig.stage_sample()
-  samples.add_stray_marks(edit rig.machine, [each(2, 11)])
+  stray = each(NamedMark.radio_confirmed, :heater_confirmed)
+  samples.add_stray_marks(edit rig.machine, [stray])
   expect rig.find_hazard() is none
   expect rig.wake().ending == :unsafe(:unfinished)
 }
@@ -178,7 +179,7 @@ test "a main board that halts is caught, though the machine still works" {
 test "an update that doesn't go through, with no cut or fault to stop it, is caught" {
   var rig = sample_rig()
   rig.stage_sample()
-  samples.add_stray_marks(edit rig.machine, [12])
+  samples.add_stray_marks(edit rig.machine, [:retreating])
   expect rig.run_uncut() == :unsafe(:wrong_ending)
   expect rig.versions() == change.running
 }

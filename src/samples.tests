@@ -109,10 +109,35 @@ pub fn wake(edit machine: Machine) -> Combination? {
   with Boards = edit machine { roll_call.ask_versions() }
 }
 
-pub fn add_stray_marks(edit machine: Machine, places: [Int]) {
-  for place in places {
-    machine.replay(:write(:journal, :program(journal.marks_at + place, [0])))
-  }
+// The marks that tests set, named for the boards in `order`. Their places are worked out by hand
+// from the format at the top of progress.stet, so that they don't depend on its code.
+pub table NamedMark | place: Int {
+  radio_tried       | 0
+  radio_confirmed   | 2
+  display_confirmed | 5
+  motor_tried       | 6
+  motor_confirmed   | 8
+  heater_confirmed  | 11
+  retreating        | 12
+  first_settled     | 13
+  second_settled    | 14
+  third_settled     | 15
+  fourth_settled    | 16
+}
+
+pub const all_confirmed: List<NamedMark> = [
+  :radio_confirmed,
+  :display_confirmed,
+  :motor_confirmed,
+  :heater_confirmed,
+]
+
+pub fn add_stray_marks(edit machine: Machine, marks: [NamedMark]) {
+  for mark in marks { add_stray_mark_at(edit machine, mark.place) }
+}
+
+pub fn add_stray_mark_at(edit machine: Machine, place: Int) {
+  machine.replay(:write(:journal, :program(journal.marks_at + place, [0])))
 }
 
 // Puts firmware in a slot, as a board that was fitted in service might have.

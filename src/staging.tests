@@ -1,7 +1,7 @@
 import ./journal { JournalFlash }
 import ./machine { Event, Fault, Machine }
 import ./progress
-import ./samples
+import ./samples { NamedMark }
 import ./wash { Drum }
 
 test "staging fills the spare slots and opens the journal, and switches nothing" {
@@ -54,23 +54,27 @@ fn offer_radio_update(edit machine: Machine) { samples.begin(edit machine, radio
 
 test "impossible marks don't let the next update erase an old image" {
   var machine = half_updated()
-  samples.add_stray_marks(edit machine, [0, 2, 11])
+  samples.add_stray_marks(edit machine, [:radio_tried, :radio_confirmed, :heater_confirmed])
   expect offer_radio_update(edit machine) fails :damaged_journal
   expect machine.take_log().is_empty()
 }
 
 test "a damaged head doesn't let the next update erase an old image" {
   var machine = half_updated()
-  samples.add_stray_marks(edit machine, [0, 2])
+  samples.add_stray_marks(edit machine, [:radio_tried, :radio_confirmed])
   machine.tear(:journal, :program(each(0, journal.slots_at), [0, 0]), :early, 0)
   expect offer_radio_update(edit machine) fails :damaged_journal
   expect machine.take_log().is_empty()
 }
 
 fn mark_as_ended(edit machine: Machine, has_retreated: Bool) {
-  retreated: List<Int> = [0, 12, 13]
-  completed: List<Int> = [0, 2, 5, 8, 11, 13, 14, 15, 16]
-  samples.add_stray_marks(edit machine, if has_retreated { retreated } else { completed })
+  ending: List<NamedMark> = if has_retreated {
+    [:retreating, :first_settled]
+  } else {
+    samples.all_confirmed + [:first_settled, :second_settled, :third_settled, :fourth_settled]
+  }
+
+  samples.add_stray_marks(edit machine, [NamedMark.radio_tried] + ending)
 }
 
 test "marks that wrongly say that an update has ended don't let the next one erase an old image" {
@@ -84,8 +88,10 @@ test "no set of marks lets the next update erase an old image" {
   var machine = half_updated()
   start = machine.checkpoint()
   for chosen in 0..1 << progress.mark_count {
-    places = List.filled_by(progress.mark_count, place => place)
-    samples.add_stray_marks(edit machine, places.filter(place => (chosen >> place) & 1 == 1))
+    for place in 0..progress.mark_count {
+      if (chosen >> place) & 1 == 1 { samples.add_stray_mark_at(edit machine, place) }
+    }
+
     with Boards, JournalFlash = edit machine {
       expect refuse_if_journal_is_needed(roll_call.ask_all()) fails _
     }
@@ -188,10 +194,10 @@ test "a half-updated machine refuses a bundle, even one that has a scheme for it
   expect offer(edit machine, offered) fails :update_in_progress
 
   start = machine.checkpoint()
-  samples.add_stray_marks(edit machine, [0, 2, 11])
+  samples.add_stray_marks(edit machine, [:radio_tried, :radio_confirmed, :heater_confirmed])
   expect offer(edit machine, offered) fails :damaged_journal
   machine.go_back(start)
-  samples.add_stray_marks(edit machine, [0, 12, 13])
+  mark_as_ended(edit machine, has_retreated: true)
   expect offer(edit machine, offered) fails :boards_disagree
   expect machine.take_log().is_empty()
 }

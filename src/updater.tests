@@ -60,8 +60,8 @@ test "an image that trips the power gets two tries" {
 
 test "stray marks don't get an old image erased" {
   var damaged = staged(), misleading = staged()
-  samples.add_stray_marks(edit damaged, [11])
-  samples.add_stray_marks(edit misleading, [2, 5, 8, 11])
+  samples.add_stray_marks(edit damaged, [:heater_confirmed])
+  samples.add_stray_marks(edit misleading, samples.all_confirmed)
   expect samples.resume(edit damaged) fails :damaged_journal
   expect samples.resume(edit misleading) fails :boards_disagree
   expect damaged.take_log().is_empty() and misleading.take_log().is_empty()
@@ -69,7 +69,7 @@ test "stray marks don't get an old image erased" {
 
 test "a stray mark doesn't get a board switched out of turn" {
   var machine = staged()
-  samples.add_stray_marks(edit machine, [2, 5, 8][..each(1..=3)])
+  samples.add_stray_marks(edit machine, samples.all_confirmed[..each(1..=3)])
   expect samples.resume(edit machine) fails :boards_disagree
   expect machine.take_log().is_empty()
 }
@@ -98,16 +98,21 @@ fn wake_in_order(edit machine: Machine) -> List<u16>? {
 }
 
 test "a stray mark doesn't get a board switched back out of turn" {
-  // The motor has failed its trial and been restored. Mark 14 wrongly says that display has too.
+  // Motor has failed its trial and been restored. The last mark wrongly says that display has too.
   var machine = confirmed(2)
-  samples.add_stray_marks(edit machine, [6, 12, 13, 14])
+  samples.add_stray_marks(edit machine, [
+    :motor_tried,
+    :retreating,
+    :first_settled,
+    :second_settled,
+  ])
   expect samples.resume(edit machine) fails :boards_disagree
   expect wake_in_order(edit machine) == [2, 2, 1, 1]
 }
 
 test "a retreat revives a confirmed board whose new image has been damaged" {
   var machine = confirmed(2)
-  samples.add_stray_marks(edit machine, [6, 12])
+  samples.add_stray_marks(edit machine, [:motor_tried, :retreating])
   with Boards = edit machine { Boards.erase(:radio, :b, 0) }
   expect samples.wake(edit machine) is none
   samples.resume(edit machine)
@@ -148,7 +153,7 @@ test "whatever the marks and the spare slots hold, the boards stay on the safe o
   var told = Progress {}
   for mark in history {
     if not told.allows(mark) { continue }
-    samples.add_stray_marks(edit machine, [told.place_of(mark)])
+    samples.add_stray_mark_at(edit machine, told.place_of(mark))
     told = told.after(mark)
   }
 
@@ -320,7 +325,7 @@ test "a retreat ends all old exactly when each board runs its old version or can
   count = each(0..board_count)
   stays: List<Board> = if each(false, true) { [each(Board.all)] } else { [] }
   var machine = confirmed(count, stays)
-  samples.add_stray_marks(edit machine, [12])
+  samples.add_stray_marks(edit machine, [:retreating])
 
   unused = samples.new_machine()
   var can_end = true, refitted = List<Board>()
