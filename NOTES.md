@@ -19,37 +19,21 @@
 12. The kind of line ending never changes an answer.
 
 ## Other rules
-- The main board is a fifth board, which keeps the journal and the table, and isn't updated itself.
-- The boards never pass through a bad combination, even while no wash is running.
 - A bootloader doesn't fall back to its other slot, even if that holds a whole image.
-- A power cut before the journal is written leaves the old images running. The main board isn't
-  assumed to keep the download, so the update has to be offered again.
 - A failed trial whose mark was lost to a power cut counts as a trial that was cut short.
 - A retreat leaves the new images in the spare slots, unselected.
 - Erasing an old image erases the sector with its header. The next update erases what else it needs.
-- The main board refuses an update while one is unfinished, if the journal is damaged, or if a board
-  isn't running the version that the scheme was made for.
 - A journal is damaged if its marks are impossible, or if its scheme is neither readable nor blank
   and its marks show an update under way. A wholly blank scheme is no journal, whatever the marks.
-- If the journal is damaged, or a confirmed board answers from anything but its new image while the
-  update is open, the main board leaves the update as it is, and refuses another until the machine is
-  serviced. The Start button still goes by the running versions.
 - A retreat that has begun doesn't need the confirmed boards to answer, since it may revive one.
   After two trials that were cut short, it begins even if a confirmed board contradicts the journal.
 - A silent board that has no new image doesn't stop the others switching. The update then stays open,
   with the old images kept, until it answers.
 - The boards are asked before each step, and again after a trial. If their answers stop the update
   there, that counts as a trial that was cut short.
-- A retreat stops at a board that neither runs its old version nor has it in its old slot, or if a board
-  after it doesn't run its own. It's tried again at the next power-up. Until then, a dead board that
-  comes earlier in the order stays dead.
+- A retreat that has stopped is tried again at the next power-up. Until then, a dead board that comes
+  earlier in the order stays dead.
 - A spare slot that no longer holds the scheme's image isn't booted, and counts as a failed trial.
-- A version is MAJOR.MINOR or MAJOR.MINOR.PATCH, each up to 65535 with no leading zero. 1.4 is 1.4.0.
-- update.txt has to give at least one board a new image. That may be a lower version, but not the same
-  one. In a fleet too, a board that runs a higher version than the new image gets that image.
-- An image has from 1 byte to 4 GiB less one. Its name has no space or `#`, and is inside the folder.
-- Of several safe orders, the one that's chosen comes first by motor, display, heater, radio. If `last`
-  names a board that gets a new image, and any safe order ends on it, the choice is among those that do.
 - `--out` may not name one of the inputs. fleet.txt is one only with `--fleet`.
 - A shared image file is looked for after each image is checked, and before `--out` and fleet.txt are.
 - A fleet run checks every image that update.txt names, even one that no listed machine needs.
