@@ -89,8 +89,8 @@ pub fn run(options: Options) {
   claim never uses files except [files.read, io.is_same_file, io.save]
 
   (update, images) = input.read_update(options)
-  machines = input.read_fleet(options.folder.path())
-  plans = release.plan_all(machines, images.described, update.table, update.last_board)
+  plans =
+    release.plan_all(input.read_fleet(options), images.described, update.table, update.last_board)
   offered = bundle.encode(plans.filter_map(plan => plan.scheme()))
   runs = rehearse_fleet(plans, offered, images.contents, update.table, options.cuts)
   output.print(report.machines_text(plans))

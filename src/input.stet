@@ -35,7 +35,8 @@ pub fn read_update(options: Options) -> (Manifest, Images) {
   (update, images)
 }
 
-pub fn read_fleet(folder: Path) -> Fleet {
+pub fn read_fleet(options: Options) -> Fleet {
+  folder = options.folder.path()
   bytes = io.read("{folder}/{fleet_name}") catch e { fail bad_input("{e}") }
   fleet.parse(bytes) catch e { fail bad_input("{fleet_name}: {e.message}") }
 }
